@@ -1,0 +1,22 @@
+# Notes
+
+## Open questions
+- **Do matches use full handicaps?** Many clubs give only the difference between the two, on the
+  hardest holes. The spec says that a player's strokes always add up to their handicap, so all three
+  contests use the same full allotment.
+- **Who plays whom?** The spec doesn't say, so every pair on the card has a match.
+- **What if both players in a match pick up?** Each "loses that hole", so neither wins it and it's
+  halved. If everyone picks up, the hole's points carry forward as after a tie.
+- **Who gets points that are still carried after the last hole?** Nobody. They're shown and saved as
+  unclaimed.
+
+## Rules that must always hold
+1. My strokes add up to my handicap, even when it's more than the number of holes, and I never get
+   more on an easier hole than on a harder one.
+2. A match ends as soon as the lead is more than the holes left, and never while I could still catch
+   up. The holes after that don't change it.
+3. Only the one best adjusted score wins a hole's points. After a tie they carry forward, and no
+   point is lost or made up.
+4. If I pick up, I lose that hole and my stroke total is incomplete, so it can't win.
+5. Typing in one box never changes another.
+6. The scores that I typed aren't lost, and a finished card is saved with every contest's result.
