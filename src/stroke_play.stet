@@ -1,0 +1,52 @@
+// Stroke play, in which the lowest adjusted total wins.
+import ./score { Entry }
+
+// A player's totals for the holes that they've played.
+pub data Total { holes: Int = 0, gross: Int = 0, net: Int = 0 }
+
+spec fn taken(entry: Entry) -> Int {
+  if entry.score is :holed(gross) { gross } else { 0 }
+}
+
+spec fn received(entry: Entry) -> Int {
+  if entry.score is :holed(_) { entry.allowance } else { 0 }
+}
+
+// Returns none if the player has picked up, which leaves the total incomplete.
+pub fn total(round: [Entry]) -> Total? {
+  claim (result is none) == round.any(entry => entry.score is :picked_up)
+  claim if result is some(sum) {
+    sum.holes == round.count(entry => entry.score is :holed(_))
+      and sum.gross == round.sum(entry => taken(entry))
+      and sum.net == sum.gross - round.sum(entry => received(entry))
+  }
+
+  var sum = Total {}
+  for entry in round {
+    match entry.score {
+      :blank => {}
+      :picked_up => return none
+      :holed(gross) => {
+        sum.holes += 1
+        sum.gross += gross
+        sum.net += Int(gross) - entry.allowance
+      }
+    }
+  }
+
+  sum
+}
+
+// Returns a player's place, from 1. Equal totals share a place, and an incomplete one has none.
+pub fn place(totals: [Total?], player: Size) -> Int? {
+  require player < totals.size
+  claim (result is none) == (totals[player] is none)
+  claim if totals[player] is some(mine) {
+    (result == 1) == every other in totals {
+      if other is some(theirs) { mine.net <= theirs.net }
+    }
+  }
+
+  mine = try totals[player]
+  1 + totals.count(other => other is some(theirs) and theirs.net < mine.net)
+}
