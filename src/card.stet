@@ -1,0 +1,127 @@
+// The card: the course, the players and their scores. Every contest is worked out from it afresh,
+// so correcting a score corrects them all.
+import unicode
+import ./handicap { Handicap, Rank, allot }
+import ./match_play
+import ./score { Entry, Score }
+import ./skins { Skins }
+import ./stroke_play
+
+pub const min_players = 2
+pub const max_players = 4
+
+// `scores` has one for each hole.
+pub data Player { name: Text, handicap: Handicap, scores: List<Score> }
+
+// `ranks` has each hole's difficulty, in the order that they're played.
+pub type Card { pub readonly ranks: List<Rank>, pub readonly players: List<Player> }
+  claim not @ranks.is_empty() and min_players <= @players.size <= max_players
+  claim every player in @players { player.scores.size == @ranks.size }
+
+// Why a course and some players don't make a card.
+pub type Invalid =
+  | no_holes
+  | repeated_rank(Rank)
+  | wrong_player_count
+  | blank_name
+  | repeated_name(Text)
+  | wrong_score_count(Text)
+
+pub Invalid is Shown {
+  fn text(self) -> Text {
+    match self {
+      :no_holes => "The course needs at least one hole."
+      :repeated_rank(rank) => "Two holes have rank {rank}."
+      :wrong_player_count => "A card is for {min_players} to {max_players} players."
+      :blank_name => "Every player needs a name."
+      :repeated_name(name) => "Two players are named {name}."
+      :wrong_score_count(name) => "{name} doesn't have one box for each hole."
+    }
+  }
+}
+
+pub fn Card.new(take ranks: List<Rank>, take players: List<Player>) -> Card {
+  if ranks.is_empty() { fail Invalid.no_holes }
+  var seen_ranks = Set<Int>()
+  for rank in ranks {
+    if not seen_ranks.add(rank) { fail Invalid.repeated_rank(rank) }
+  }
+
+  if not min_players <= players.size <= max_players { fail Invalid.wrong_player_count }
+  var seen_names = Set<Text>()
+  for player in players {
+    if unicode.trim(player.name).is_empty() { fail Invalid.blank_name }
+    if not seen_names.add(unicode.name_key(player.name)) { fail Invalid.repeated_name(player.name) }
+    if player.scores.size != ranks.size { fail Invalid.wrong_score_count(player.name) }
+  }
+
+  Card { ranks, players }
+}
+
+pub fn Card.write(edit self, player: Size, hole: Size, score: Score) {
+  require player < @players.size and hole < @ranks.size
+  claim @ranks == old @ranks and @players.size == old @players.size
+  claim @players[player].scores[hole] == score
+
+  // No other box changes.
+  claim every row in 0..@players.size {
+    every column in 0..@ranks.size {
+      (row == player and column == hole)
+        or @players[row].scores[column] == (old @players)[row].scores[column]
+    }
+  }
+
+  @players[player].scores[hole] = score
+}
+
+pub fn Card.is_finished(self) -> Bool { @players.all(player => not player.scores.has(:blank)) }
+
+// Returns a player's scores, each with the handicap strokes that they get on that hole.
+pub fn Card.round(self, player: Size) -> List<Entry> {
+  require player < @players.size
+  claim result.size == @ranks.size
+  claim every hole, entry in result { entry.score == @players[player].scores[hole] }
+  claim result.sum(entry => entry.allowance) == @players[player].handicap
+
+  allowances = allot(@players[player].handicap, @ranks)
+  var round = List<Entry>()
+  for hole, allowance in allowances {
+    round.push(Entry { score: @players[player].scores[hole], allowance })
+  }
+
+  round
+}
+
+pub fn Card.rounds(self) -> List<List<Entry>> {
+  List.filled_by(@players.size, player => @round(player))
+}
+
+// Returns each player's stroke play total, which is none if it's incomplete.
+pub fn Card.totals(self) -> List<stroke_play.Total?> {
+  @rounds().map(round => stroke_play.total(round))
+}
+
+// `first` and `second` are positions in the card's players.
+pub data Match { first: Size, second: Size, standing: match_play.Standing }
+
+// Every pair of players has a match.
+pub fn Card.matches(self) -> List<Match> {
+  rounds = @rounds()
+  var matches = List<Match>()
+  for first in 0..rounds.size {
+    for second in first + 1..rounds.size {
+      holes = List.filled_by(@ranks.size, hole => {
+        match_play.outcome(rounds[first][hole], rounds[second][hole])
+      })
+
+      matches.push(Match { first, second, standing: match_play.standing(holes) })
+    }
+  }
+
+  matches
+}
+
+pub fn Card.skins(self) -> Skins {
+  rounds = @rounds()
+  skins.settle(List.filled_by(@ranks.size, hole => rounds.map(round => round[hole])), rounds.size)
+}

@@ -1,0 +1,36 @@
+import ./match_play { Standing }
+import ./samples { finished_card, player }
+import ./stroke_play { Total }
+
+test "one card scores all three contests" {
+  card = finished_card()
+  expect card.is_finished()
+  expect card.totals()
+    == [Total { holes: 4, gross: 16, net: 16 }, Total { holes: 4, gross: 18, net: 16 }, none]
+  expect card.matches() == [
+    Match { first: 0, second: 1, standing: Standing { lead: 2, holes_left: 1, won_on: 2 } },
+    Match { first: 0, second: 2, standing: Standing { lead: 3, holes_left: 1, won_on: 2 } },
+    Match { first: 1, second: 2, standing: Standing { lead: 2, holes_left: 1, won_on: 2 } },
+  ]
+  expect card.skins().points == [3, 0, 0] and card.skins().carried == 1
+}
+
+test "correcting a score reopens a match" {
+  var card = finished_card()
+  card.write(0, 2, :holed(5))
+  expect card.matches()[0].standing == Standing { lead: -1, holes_left: 0, won_on: 3 }
+
+  card.write(0, 2, :blank)
+  expect not card.is_finished()
+}
+
+test "a card is refused unless its holes and players make sense" {
+  (ann, bob) = (player("Ann", 0, "_ _"), player("Bob", 0, "_ _"))
+  expect Card.new([], [ann, bob]) fails Invalid.no_holes
+  expect Card.new([2, 2], [ann, bob]) fails Invalid.repeated_rank(2)
+  expect Card.new([1, 2], [ann]) fails Invalid.wrong_player_count
+  expect Card.new([1, 2], [ann, bob, ann, bob, ann]) fails Invalid.wrong_player_count
+  expect Card.new([1, 2], [ann, player(" ", 0, "_ _")]) fails Invalid.blank_name
+  expect Card.new([1, 2], [ann, player("ANN", 0, "_ _")]) fails Invalid.repeated_name("ANN")
+  expect Card.new([1, 2], [ann, player("Bob", 0, "_")]) fails Invalid.wrong_score_count("Bob")
+}
