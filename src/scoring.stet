@@ -1,0 +1,80 @@
+// A card that's being filled in, one key at a time.
+import ./card { Card }
+import ./score { Gross, Score }
+
+pub type Digit = Int where 0 <= it <= 9
+
+// `player` and `hole` are the selected box.
+pub type Scoring {
+  pub readonly card: Card,
+  pub readonly player: Size = 0,
+  pub readonly hole: Size = 0,
+  // A 1 was just typed, which may be a hole in one or the start of 10 to 19.
+  pub readonly awaits_digit: Bool = false,
+}
+  claim @player < @card.players.size and @hole < @card.ranks.size
+
+// Begins at the first blank box, so that a round carries on where it stopped.
+pub fn Scoring.new(take card: Card) -> Scoring {
+  for hole in 0..card.ranks.size {
+    if card.players.find_where(each => each.scores[hole] is :blank) is some(player) {
+      return Scoring { card, player, hole }
+    }
+  }
+
+  Scoring { card }
+}
+
+pub fn Scoring.score(self) -> Score { @card.players[@player].scores[@hole] }
+
+// Stops at the edges of the card.
+pub fn Scoring.move_by(edit self, players: Int, holes: Int) {
+  @player = (@player + players).clamp(0, @card.players.size - 1)
+  @hole = (@hole + holes).clamp(0, @card.ranks.size - 1)
+  @awaits_digit = false
+}
+
+// Scores are called out a hole at a time, so this goes through the players and then to the next
+// hole.
+pub fn Scoring.next_box(edit self) {
+  if @player == @card.players.size - 1 and @hole < @card.ranks.size - 1 {
+    @move_by(-@player, 1)
+  } else {
+    @move_by(1, 0)
+  }
+}
+
+fn Scoring.previous_box(edit self) {
+  if @player == 0 and @hole > 0 { @move_by(@card.players.size - 1, -1) } else { @move_by(-1, 0) }
+}
+
+fn Scoring.write(edit self, score: Score) {
+  @card.write(@player, @hole, score)
+  @awaits_digit = false
+}
+
+pub fn Scoring.type_digit(edit self, digit: Digit) {
+  gross = Gross.of(if @awaits_digit { 10 + digit } else { digit }) else return
+  @write(:holed(gross))
+  if gross == 1 { @awaits_digit = true } else { @next_box() }
+}
+
+pub fn Scoring.pick_up(edit self) {
+  @write(:picked_up)
+  @next_box()
+}
+
+// Changes a score that's already there, as for a penalty. It can't go below 1.
+pub fn Scoring.add_strokes(edit self, strokes: Int) {
+  if @score() is :holed(gross) and Gross.of(Int(gross) + strokes) is some(changed) {
+    @write(:holed(changed))
+  }
+}
+
+pub fn Scoring.clear(edit self) { @write(:blank) }
+
+// Typing a score moves on, so on a blank box this takes back the score before it.
+pub fn Scoring.backspace(edit self) {
+  if @score() is :blank { @previous_box() }
+  @clear()
+}
