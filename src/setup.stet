@@ -1,0 +1,53 @@
+// The form in which the course and the players are entered.
+import unicode
+import ./card { Card, Player, max_players }
+import ./handicap { Handicap, Rank }
+import ./score { Score }
+
+pub data Row { name: Text = "", handicap: Text = "" }
+
+// A row that's left empty isn't a player.
+pub data Form { ranks: Text = "", rows: List<Row> = List.filled(max_players, Row {}) }
+
+// What's wrong with a form, in words for the person who filled it in.
+pub data Mistake { message: Text }
+
+fn parse_ranks(text: Str) -> List<Rank> {
+  var ranks = List<Rank>()
+  for word in text.replace(",", " ").words() {
+    number = word.to_int() else fail not_a_rank(word)
+    ranks.push(Rank.of(number) else fail not_a_rank(word))
+  }
+
+  ranks
+}
+
+fn not_a_rank(word: Str) -> Mistake {
+  Mistake { message: "\"{word}\" isn't a rank. Use whole numbers, with 1 for the hardest hole." }
+}
+
+// Golfers write +2 for a player who gives two strokes back, so it means the same as -2.
+fn parse_handicap(text: Str) -> Handicap? { Handicap.of(try text.replace("+", "-").to_int()) }
+
+pub fn handicap_text(handicap: Handicap) -> Text {
+  if handicap < 0 { "+{-Int(handicap)}" } else { "{handicap}" }
+}
+
+fn Row.to_player(self, hole_count: Size) -> Player? {
+  (name, number) = (unicode.trim(@name), unicode.trim(@handicap))
+  if name.is_empty() and number.is_empty() { return none }
+  if name.is_empty() {
+    fail Mistake { message: "The handicap {number} has no name beside it." }
+  }
+
+  handicap = parse_handicap(number)
+    else fail Mistake { message: "{name} needs a handicap in whole strokes, such as 0, 18 or +2." }
+
+  Player { name, handicap, scores: List.filled(hole_count, Score.blank) }
+}
+
+pub fn Form.to_card(self) -> Card {
+  ranks = parse_ranks(@ranks)
+  players = @rows.filter_map(row => row.to_player(ranks.size))
+  Card.new(ranks, players) catch invalid { fail Mistake { message: "{invalid}" } }
+}

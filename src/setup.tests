@@ -1,0 +1,39 @@
+import ./samples { player }
+
+fn form(ranks: Str, rows: [(Str, Str)]) -> Form {
+  Form { ranks, rows: rows.map(((name, handicap)) => Row { name, handicap }) }
+}
+
+fn mistake_in(filled: Form) -> Text {
+  _ = filled.to_card() catch mistake { return mistake.message }
+  "no mistake"
+}
+
+test "a form makes a blank card, and skips its empty rows" {
+  card = form(" 3, 1 2", [(" Ann ", "40 "), ("", " "), ("Bob", "+2")]).to_card()
+  expect card == Card.new([3, 1, 2], [player("Ann", 40, "_ _ _"), player("Bob", -2, "_ _ _")])
+}
+
+test "a mistake in the ranks is named" {
+  rows = [("Ann", "0"), ("Bob", "0")]
+  expect mistake_in(form("", rows)) == "The course needs at least one hole."
+  expect mistake_in(form("1 2 1", rows)) == "Two holes have rank 1."
+
+  word = each("0", "-1", "two", "1.5", "99999999999999999999")
+  expect mistake_in(form("1 {word}", rows)).starts_with("\"{word}\" isn't a rank.")
+}
+
+test "a mistake in the players is named" {
+  expect mistake_in(form("1", [("Ann", "0")])) == "A card is for 2 to 4 players."
+  expect mistake_in(form("1", [("Ann", "0"), ("ann", "1")])) == "Two players are named ann."
+  expect mistake_in(form("1", [("Ann", "0"), ("", "7")])) == "The handicap 7 has no name beside it."
+
+  handicap = each("", "12.4", "+", "+-2", "2+", "3000000000")
+  expect mistake_in(form("1", [("Ann", handicap)])).starts_with("Ann needs a handicap")
+}
+
+expect parse_handicap("-2") == -2
+
+test "a handicap reads back as it's shown" (handicap: Handicap) {
+  expect parse_handicap(handicap_text(handicap)) == handicap
+}
