@@ -12,9 +12,13 @@ pub data Form { ranks: Text = "", rows: List<Row> = List.filled(max_players, Row
 // What's wrong with a form, in words for the person who filled it in.
 pub data Mistake { message: Text }
 
+fn rank_words(text: Str) -> List<Text> { text.replace(",", " ").words().map(word => "{word}") }
+
+pub fn Form.hole_count(self) -> Int { rank_words(@ranks).size }
+
 fn parse_ranks(text: Str) -> List<Rank> {
   var ranks = List<Rank>()
-  for word in text.replace(",", " ").words() {
+  for word in rank_words(text) {
     number = word.to_int() else fail not_a_rank(word)
     ranks.push(Rank.of(number) else fail not_a_rank(word))
   }

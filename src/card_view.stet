@@ -1,0 +1,70 @@
+// The screen with the card, and its keys.
+import extra/term_ui as ui
+import extra/tui
+import ./grid
+import ./scoring { Digit, Scoring }
+
+pub fn show(edit scoring: Scoring) {
+  ui.panel("Golf scorecard", () => {
+    ui.canvas(
+      height: :fixed(grid.height(scoring.card)),
+      (edit frame) => grid.draw(edit frame, scoring),
+    )
+  })
+
+  ui.spacer()
+  ui.label(selected_box(scoring))
+  ui.label(
+    "1-9 score  x pick up  +/- adjust  arrows move  Bksp erase  q quit",
+    style: ui.theme().muted,
+  )
+  ui.on_event(event => event is :key(key, :plain) and press(edit scoring, key))
+}
+
+// Returns false if the key means nothing here.
+fn press(edit scoring: Scoring, key: tui.Key) -> Bool {
+  match key {
+    :char('x' | 'X') => scoring.pick_up()
+    :char('+' | '=') => scoring.add_strokes(1)
+    :char('-') => scoring.add_strokes(-1)
+    :char(char) => {
+      digit = char.to_digit(10) else return false
+      scoring.type_digit(Digit(digit))
+    }
+    :enter | :tab => scoring.next_box()
+    :up => scoring.move_by(-1, 0)
+    :down => scoring.move_by(1, 0)
+    :left => scoring.move_by(0, -1)
+    :right => scoring.move_by(0, 1)
+    :home => scoring.move_by(0, -scoring.hole)
+    :end => scoring.move_by(0, scoring.card.ranks.size)
+    :backspace => scoring.backspace()
+    :delete => scoring.clear()
+    else => return false
+  }
+
+  true
+}
+
+// Spells out the sum behind the selected box.
+fn selected_box(scoring: Scoring) -> Text {
+  if scoring.awaits_digit {
+    return "Type another digit for 10 to 19, or Enter for a hole in one."
+  }
+
+  entry = scoring.card.round(scoring.player)[scoring.hole]
+  strokes = entry.allowance.abs().with_noun("stroke", "strokes")
+  allowance = match entry.allowance.sign() {
+    1 => "gets {strokes}"
+    -1 => "gives back {strokes}"
+    else => "gets no strokes"
+  }
+
+  outcome = match (entry.score, entry.net()) {
+    (:holed(gross), some(net)) => ", so {gross} counts as {net}"
+    (:picked_up, _) => ", but picked up"
+    else => ""
+  }
+
+  "Hole {scoring.hole + 1}: {scoring.card.players[scoring.player].name} {allowance}{outcome}."
+}
