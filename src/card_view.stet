@@ -2,6 +2,7 @@
 import extra/term_ui as ui
 import extra/tui
 import ./grid
+import ./results_view
 import ./scoring { Digit, Scoring }
 
 pub fn show(edit scoring: Scoring) {
@@ -12,7 +13,7 @@ pub fn show(edit scoring: Scoring) {
     )
   })
 
-  ui.spacer()
+  results_view.show(scoring.card)
   ui.label(selected_box(scoring))
   ui.label(
     "1-9 score  x pick up  +/- adjust  arrows move  Bksp erase  q quit",

@@ -44,3 +44,8 @@ test "the selected box is explained" {
   expect screen_after("{setup_keys}4x{up}").contains("Hole 1: Bob gets 1 stroke, but picked up.")
   expect screen_after("{setup_keys}1").contains("Enter for a hole in one")
 }
+
+test "the contests follow the scores as they're typed" {
+  expect screen_after("{setup_keys}45645x").contains("Ann leads Bob           1 up, 2 left")
+  expect screen_after("{setup_keys}45645x356").contains("Ann beat Bob                   2 & 1")
+}

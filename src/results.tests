@@ -1,0 +1,29 @@
+import ./samples { finished_card, player }
+
+test "a finished card has a result for every contest" {
+  results = Results.of(finished_card())
+  expect results.stroke_play.map(row => (row.player, row.place))
+    == [("Ann", 1), ("Bob", 1), ("Cy", none)]
+  expect results.matches[1]
+    == MatchResult { player: "Ann", opponent: "Cy", state: :won, holes_up: 3, holes_left: 1 }
+  expect results.skins.map(row => row.points) == [3, 0, 0] and results.unclaimed_skins == 1
+}
+
+test "whoever is ahead is named first" {
+  results = Results.of(Card.new([1, 2], [player("Ann", 0, "5 4"), player("Bob", 0, "4 4")]))
+  expect results.stroke_play.map(row => (row.player, row.place)) == [("Bob", 1), ("Ann", 2)]
+  expect results.matches
+    == [MatchResult { player: "Bob", opponent: "Ann", state: :won, holes_up: 1, holes_left: 0 }]
+  expect results.skins[0] == SkinsResult { player: "Bob", points: 1 }
+}
+
+test "nobody wins stroke play by having played fewer holes" {
+  results = Results.of(Card.new([1, 2], [player("Ann", 0, "4 4"), player("Bob", 0, "5 _")]))
+  expect results.stroke_play.all(row => row.place is none)
+  expect results.matches[0].state is :playing
+}
+
+test "a match that's level after the last hole is halved" {
+  results = Results.of(Card.new([1, 2], [player("Ann", 0, "4 X"), player("Bob", 0, "5 9")]))
+  expect results.matches[0].state is :halved
+}
