@@ -1,0 +1,68 @@
+// The file that a card is kept in.
+import io
+import json { Json }
+import ./card { Card, Player }
+import ./handicap { Rank }
+import ./results { Results }
+
+// `results` is there once the card is finished. It's for people and other programs to read: this
+// one always works them out again from the scores.
+data Saved { ranks: List<Rank>, players: List<Player>, results: Results? }
+
+Saved is Json { is_saved = true }
+
+// How long a save waits for another run that's saving the same file.
+const save_wait = 1s
+
+pub fn to_json(card: Card) -> Text {
+  results = if card.is_finished() { Results.of(card) } else { none }
+  json.pretty(json.encode(Saved { ranks: card.ranks, players: card.players, results })) + "\n"
+}
+
+fn from_json(contents: [u8]) -> Card {
+  saved = json.decode_saved<Saved>(contents)
+  Card.new(saved.ranks, saved.players)
+}
+
+pub type CardFile {
+  // The card that was last read or saved.
+  pub readonly card: Card? = none,
+  // Why the latest save failed, if it did.
+  pub readonly problem: Text? = none,
+  // What the file may hold if nobody else has changed it. There can be several, since a save that
+  // fails may still have replaced the file.
+  own_versions: List<List<u8>> = [],
+}
+
+data ChangedElsewhere {}
+
+// A missing file is a new card. A damaged one fails, so that it's never saved over.
+pub fn CardFile.open(path: Path) -> CardFile {
+  contents = io.read(path) catch io.Error { reason: :missing, .. } { return CardFile {} }
+  CardFile { card: from_json(contents), own_versions: [contents] }
+}
+
+// After a failed save the file's contents aren't known, even if the card has been changed back.
+pub fn CardFile.holds(self, card: Card) -> Bool { @problem is none and @card == card }
+
+// Sets `problem` if it fails. It won't save over scores that another run has put in the file.
+pub fn CardFile.save(edit self, path: Path, card: Card) {
+  contents = to_json(card).into_bytes()
+  @own_versions.push_unique(contents)
+  io.update(path, wait: save_wait, found => {
+    if found is some(current) and not @own_versions.any(version => version == current) {
+      fail ChangedElsewhere {}
+    }
+
+    copy contents
+  }) catch e {
+    @problem = match e {
+      io.Error(reason) => "{reason.unquoted()}"
+      ChangedElsewhere(_) => "something else has changed the file"
+    }
+
+    return
+  }
+
+  self = CardFile { card, own_versions: [contents] }
+}

@@ -1,0 +1,71 @@
+import system { FakeDisk }
+import ./card { Invalid }
+import ./score { Score }
+import ./samples { finished_card, player }
+
+with Fs, Disk, FileInfo, FileControl = FakeDisk.new()
+
+test "a finished card is saved with every contest's result" {
+  card = Card.new([2, 1], [player("Ann", 1, "4 5"), player("Bob", 0, "X 4")])
+  expect to_json(card).words().list().join("")
+    == [
+      `{"ranks":[2,1],"players":[`,
+      `{"name":"Ann","handicap":1,"scores":[{"holed":4},{"holed":5}]},`,
+      `{"name":"Bob","handicap":0,"scores":["picked_up",{"holed":4}]}],`,
+      `"results":{"stroke_play":[`,
+      `{"player":"Ann","total":{"holes":2,"gross":9,"net":8},"place":1},{"player":"Bob"}],`,
+      `"matches":[{"player":"Ann","opponent":"Bob","state":"won","holes_up":1,"holes_left":0}],`,
+      `"skins":[{"player":"Ann","points":1},{"player":"Bob","points":0}],"unclaimed_skins":1}}`,
+    ].join("")
+}
+
+test "an unfinished card has no results yet" {
+  var card = finished_card()
+  card.write(1, 3, :blank)
+  expect not to_json(card).contains("results")
+}
+
+test "a card reads back as it was saved" (name: Text, handicap: i32, boxes: List<(Score, Score)>) {
+  players = [
+    Player { name: "A{name}", handicap, scores: boxes.map(box => box.0) + [:holed(4)] },
+    Player { name: "B", handicap: 7, scores: boxes.map(box => box.1) + [:picked_up] },
+  ]
+  card = Card.new(List.filled_by(boxes.size + 1, at => Rank(at + 1)), players)
+  expect from_json(to_json(card)) == card
+}
+
+test "an edited file has to follow the card's rules" {
+  saved = to_json(finished_card())
+  expect from_json(saved.replace(`"Bob"`, `"Ann"`)) fails Invalid.repeated_name("Ann")
+  expect from_json(saved.replace(`"picked_up",`, "")) fails Invalid.wrong_score_count("Cy")
+  expect from_json(saved.replace(`"holed": 3`, `"holed": 0`)) fails json.Error { .. }
+}
+
+test "a save that failed is made good by the next" {
+  var file = CardFile.open("round.json")
+  Fs.free_bytes = 0
+  file.save("round.json", finished_card())
+  expect file.problem is not none and not file.holds(finished_card())
+
+  Fs.free_bytes = 1 << 20
+  file.save("round.json", finished_card())
+  expect file.holds(finished_card()) and CardFile.open("round.json").card == finished_card()
+}
+
+test "whatever the disk does, the file holds a whole card and can be saved again" {
+  var file = CardFile.open("round.json"), card = finished_card()
+  file.save("round.json", card)
+  simulate(
+    () => for hole in 0..3 {
+      card.write(0, hole, :picked_up)
+      file.save("round.json", card)
+    }
+  )
+  on_disk = CardFile.open("round.json").card
+  expect on_disk is not none
+  if file.holds(card) { expect on_disk == card }
+
+  card.write(0, 3, :picked_up)
+  file.save("round.json", card)
+  expect file.holds(card) and CardFile.open("round.json").card == card
+}
