@@ -1,4 +1,5 @@
 // The state of the interface. There are no ports here.
+import ./card { Card }
 import ./scoring { Scoring }
 import ./setup { Form }
 
@@ -8,6 +9,11 @@ pub data App {
   // The form is on the screen for as long as there is one.
   form: Form? = Form {},
   mistake: Text = "",
+}
+
+pub fn App.new(saved: Card?) -> App {
+  card = saved else return App {}
+  App { scoring: Scoring.new(card), form: none }
 }
 
 // Closes the form, unless it has a mistake.

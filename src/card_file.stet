@@ -36,9 +36,11 @@ pub type CardFile {
 
 data ChangedElsewhere {}
 
+pub fn CardFile.new() -> CardFile { CardFile {} }
+
 // A missing file is a new card. A damaged one fails, so that it's never saved over.
 pub fn CardFile.open(path: Path) -> CardFile {
-  contents = io.read(path) catch io.Error { reason: :missing, .. } { return CardFile {} }
+  contents = io.read(path) catch io.Error { reason: :missing, .. } { return CardFile.new() }
   CardFile { card: from_json(contents), own_versions: [contents] }
 }
 

@@ -1,12 +1,15 @@
 // The screen with the card, and its keys.
 import extra/term_ui as ui
 import extra/tui
+import ./card_file { CardFile }
 import ./grid
 import ./results_view
 import ./scoring { Digit, Scoring }
 
-pub fn show(edit scoring: Scoring) {
-  ui.panel("Golf scorecard", () => {
+pub fn show(edit scoring: Scoring, file: CardFile) {
+  is_complete = scoring.card.is_finished() and file.holds(scoring.card)
+  title = if is_complete { "Finished, and saved with its results" } else { "Golf scorecard" }
+  ui.panel(title, () => {
     ui.canvas(
       height: :fixed(grid.height(scoring.card)),
       (edit frame) => grid.draw(edit frame, scoring),
@@ -14,6 +17,7 @@ pub fn show(edit scoring: Scoring) {
   })
 
   results_view.show(scoring.card)
+  if file.problem is some(problem) { ui.text("Not saved: {problem}", style: ui.theme().error) }
   ui.label(selected_box(scoring))
   ui.label(
     "1-9 score  x pick up  +/- adjust  arrows move  Bksp erase  q quit",

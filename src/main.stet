@@ -1,43 +1,68 @@
-// scorecard
+// scorecard FILE
 //
-// Scores stroke play, matches and skins on one golf card.
+// Scores stroke play, matches and skins on one golf card. The card is saved in FILE as it changes,
+// and if FILE is already there, the round carries on from it.
 import cli
 import io
 import screen_io { ScreenIo }
 import terminal
 import extra/term_ui as ui
 import ./app { App }
+import ./card { Card }
+import ./card_file { CardFile }
 import ./view
 
-// Scores a round of golf.
-data Options is cli.Cli {}
+// Scores a round of golf, and saves the card in FILE.
+data Options { file: cli.File }
+
+Options is cli.Cli { file as "FILE" }
 
 // How long the program has to finish after a signal such as SIGTERM.
 const time_to_stop = 5s
 
-// Takes over the terminal, runs the view until it ends, and then puts the terminal back.
-fn run_on_screen(edit app: App) -> ui.Ending {
+// How soon a change is saved, and how often a save that failed is tried again.
+const save_interval = 200ms
+
+type State { app: App, file: CardFile }
+
+fn State.unsaved_card(self) -> Card? {
+  scoring = try @app.scoring
+  if @file.holds(scoring.card) { none } else { scoring.card }
+}
+
+// Takes over the terminal, runs the view until it ends, and then puts the terminal back. Returns
+// the exit code.
+fn run_on_screen(path: Path, edit state: State) -> u8 {
   (ending, received) = terminal.full_screen(time_to_stop, screen => with ScreenIo = screen.io() {
-    ui.run(edit app, (edit draft, edit provider) => with ui.View = edit provider {
-      view.show(edit draft)
+    ui.run(edit state, (edit draft, edit provider) => with ui.View = edit provider {
+      view.show(edit draft.app, draft.file)
+      if draft.unsaved_card() is some(card) and ui.every("save", save_interval) {
+        draft.file.save(path, card)
+      }
     })
   })
 
   // If a signal stopped the program, it exits by that signal once main has returned.
   if received is some(signal) { Signals.exit_with_signal(signal) }
-  ending
-}
-
-fn main() -> u8 {
-  _ = cli.read<Options>("scorecard") catch e { return cli.report(e) }
-  var app = App {}
-  ending = run_on_screen(edit app) catch e {
-    return io.report(1, "scorecard: can't use the terminal: {e}")
-  }
-
-  // Save the user's work however it ended, but act on what they chose only after a quit.
   match ending {
     :quit => 0
     :interrupted => 130  // as a shell reports Ctrl-C
   }
+}
+
+fn main() -> u8 {
+  options = cli.read<Options>("scorecard") catch e { return cli.report(e) }
+  path = options.file.path()
+  file = CardFile.open(path) catch e { return io.report(1, "scorecard: can't read the card: {e}") }
+  var state = State { app: App.new(file.card), file }
+  exit_code = run_on_screen(path, edit state) catch e {
+    io.report(1, "scorecard: can't use the terminal: {e}")
+  }
+
+  // The last changes are saved however the screen ended.
+  card = state.unsaved_card() else return exit_code
+  state.file.save(path, card)
+  problem = state.file.problem else return exit_code
+  Console.print(card_file.to_json(card))
+  io.report(1, "scorecard: the card is printed above, since it can't be saved: {problem}")
 }

@@ -1,38 +1,115 @@
-// These tests run the real main on a fake terminal. Time is simulated, so waiting takes no time.
-import sockets { FakeSignals }
-import system { FakeEnv, FakeLog, FakeStdin, FakeStdout }
-import unix { FakeTerminal }
-
-with Env = FakeEnv.new(),
-  Log = FakeLog.new(),
-  Signals = FakeSignals.new(),
-  Stdin = FakeStdin { input: [], stays_open: true },
-  Stdout, Console = FakeStdout.new(),
-  Terminal = FakeTerminal.new()
-
-test "q quits, and the terminal is put back" {
-  // If the q were lost, the program would rightly keep running.
-  run_as_written()
-  Stdin.after(1s, "1\rAnn\r0\rBob\r0\r\r\r")
-  Stdin.after(2s, "q")
-  expect main() == 0 and Terminal.mode is :normal
-  expect Stdout.out.contains("Gross")
+// These tests run the real main on a simulated machine, with a terminal of 80 columns and 24 rows.
+import extra/tui
+import server/scenarios {
+  HostProcess, becomes_true, power_loss, read_file, run_command, set_disk_fault, start_command,
+  write_file,
 }
 
-test "Ctrl-C isn't a success" {
-  run_as_written()
-  Stdin.after(1s, "\x03")
-  expect main() == 130
+const setup_keys = "2 1\rAnn\r1\rBob\r0\r\r\r"
+
+fn screen(app: HostProcess) -> Text {
+  var pane = tui.Pane.new(80, 24, 0)
+  _ = pane.push(app.terminal_output().bytes)
+  pane.frame(0).text()
 }
 
-test "the terminal is put back after SIGTERM" {
-  run_as_written()  // If the signal were lost, the program would rightly keep running.
-  Signals.after(1s, :term)
-  _ = main()
-  expect Terminal.mode is :normal and Signals.exit_signal == :term
+// Types the keys, and waits for the screen to show the text.
+fn press(app: HostProcess, keys: Str, expected: Str) {
+  app.type_text(keys)
+  expect becomes_true(2s, () => screen(app).contains(expected))
 }
 
-test "it says so if there's no terminal" {
-  Terminal.attached = false
-  expect main() == 1 and Log.lines.any(line => line.contains("can't use the terminal"))
+fn open_round() -> HostProcess { start_command("round.json", has_terminal: true) }
+
+fn file_has(text: Str) -> Bool {
+  read_file("round.json") is some(saved) and saved.contains(text)
+}
+
+test "a finished card is saved with its results, and survives a power cut" with scenarios {
+  scenarios.run(main, autostart: false, () => {
+    press(open_round(), "{setup_keys}4x54", "Finished, and saved with its results")
+    power_loss()
+    expect file_has(`"state": "won"`)
+    press(open_round(), "", "Ann beat Bob")
+  })
+}
+
+test "the last score is saved however the program is stopped" with scenarios {
+  scenarios.run(main, autostart: false, () => {
+    app = open_round()
+    press(app, "{setup_keys}7", "7 thru 1")
+    match each("q", "Ctrl-C", "hangup") {
+      "q" => {
+        app.type_text("q")
+        expect app.wait_for_exit(1s) == 0
+      }
+      "Ctrl-C" => {
+        app.type_text("\x03")
+        expect app.wait_for_exit(1s) == 130
+      }
+      else => {
+        app.signal(:hup)
+        expect app.wait_for_exit(1s) is not none
+      }
+    }
+
+    // The terminal has left the full screen.
+    expect app.terminal_output().contains("\x1b[?1049l")
+    again = open_round()
+    press(again, "", "Hole 1: Bob")
+    expect screen(again).contains("7 thru 1")
+  })
+}
+
+test "scoring goes on while the disk is full, and is saved once there's room" with scenarios {
+  scenarios.run(main, autostart: false, () => {
+    app = open_round()
+    set_disk_fault(:full)
+    press(app, "{setup_keys}4", "Not saved")
+    press(app, "x54", "Ann beat Bob")
+    expect not screen(app).contains("Finished")
+
+    set_disk_fault(:ok)
+    press(app, "", "Finished, and saved")
+    expect not screen(app).contains("Not saved") and file_has("results")
+  })
+}
+
+test "of two runs on one file, the second to save is told, and prints its card" with scenarios {
+  scenarios.run(main, autostart: false, () => {
+    (first, second) = (open_round(), open_round())
+    first.type_text("{setup_keys}7")
+    second.type_text("{setup_keys}8")
+    expect becomes_true(2s, () => [first, second].any(app => screen(app).contains("Not saved")))
+    first.type_text("q")
+    second.type_text("q")
+
+    (kept, refused, its_score) = if file_has(`"holed": 7`) {
+      (first, second, 8)
+    } else {
+      (second, first, 7)
+    }
+
+    expect kept.wait_for_exit(2s) == 0 and refused.wait_for_exit(2s) == 1
+    expect file_has("\"holed\": {15 - its_score}")
+    expect refused.terminal_output().contains("\"holed\": {its_score}")
+  })
+}
+
+test "a file that isn't a card is left alone" with scenarios {
+  scenarios.run(main, autostart: false, () => {
+    contents = each("shopping list", `{"ranks":[],"players":[]}`)
+    write_file("round.json", contents)
+    app = open_round()
+    expect app.wait_for_exit(1s) == 1 and app.terminal_output().contains("can't read the card")
+    expect read_file("round.json") == contents
+  })
+}
+
+test "it says so if there's no terminal" with scenarios {
+  scenarios.run(main, autostart: false, () => {
+    ended = run_command("round.json")
+    expect ended.exit_code == 1 and ended.stderr.contains("can't use the terminal")
+    expect read_file("round.json") is none
+  })
 }

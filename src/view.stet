@@ -1,16 +1,17 @@
 // Chooses the screen, and handles the keys that lead away from it.
 import extra/term_ui as ui
 import ./app { App }
+import ./card_file { CardFile }
 import ./card_view
 import ./setup_view
 
-pub fn show(edit app: App) {
+pub fn show(edit app: App, file: CardFile) {
   if edit app.form is some(form) {
     if setup_view.show(edit form, app.mistake) { app.submit_form() }
     if ui.is_pressed(:char('q'), mods: :ctrl, help: "quit") { ui.quit() }
     ui.key_help()
   } else if edit app.scoring is some(scoring) {
-    card_view.show(edit scoring)
+    card_view.show(edit scoring, file)
     if ui.is_pressed(:char('q')) { ui.quit() }
   }
 }

@@ -11,7 +11,9 @@ const setup_keys = "2 4 1 3\rAnn\r0\rBob\r2\rCy\r5\r\r\r"
 fn screen_after(keys: Str) -> Text {
   var app = App {}, session = ui.Session.new((80, 24))
   session.send_keys(keys)
-  session.render((edit provider) => with ui.View = edit provider { show(edit app) }).text()
+  session
+    .render((edit provider) => with ui.View = edit provider { show(edit app, CardFile.new()) })
+    .text()
 }
 
 test "the form counts the holes as they're typed" {
