@@ -16,6 +16,15 @@ pub fn App.new(saved: Card?) -> App {
   App { scoring: Scoring.new(card), form: none }
 }
 
+pub fn App.open_form(edit self) {
+  if @scoring is some(scoring) { @form = Form.of(scoring.card) }
+}
+
+// Goes back to the card as it was, if there is one.
+pub fn App.cancel_form(edit self) {
+  if @scoring is not none { (@form, @mistake) = (none, "") }
+}
+
 // Closes the form, unless it has a mistake.
 pub fn App.submit_form(edit self) {
   form = @form else return

@@ -20,7 +20,7 @@ pub fn show(edit scoring: Scoring, file: CardFile) {
   if file.problem is some(problem) { ui.text("Not saved: {problem}", style: ui.theme().error) }
   ui.label(selected_box(scoring))
   ui.label(
-    "1-9 score  x pick up  +/- adjust  arrows move  Bksp erase  q quit",
+    "1-9 score  x pick up  +/- adjust  arrows move  Bksp erase  e setup  q quit",
     style: ui.theme().muted,
   )
   ui.on_event(event => event is :key(key, :plain) and press(edit scoring, key))

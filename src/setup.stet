@@ -4,7 +4,8 @@ import ./card { Card, Player, max_players }
 import ./handicap { Handicap, Rank }
 import ./score { Score }
 
-pub data Row { name: Text = "", handicap: Text = "" }
+// The form doesn't show `scores`. They stay with their row while a card is being corrected.
+pub data Row { name: Text = "", handicap: Text = "", scores: List<Score> = [] }
 
 // A row that's left empty isn't a player.
 pub data Form { ranks: Text = "", rows: List<Row> = List.filled(max_players, Row {}) }
@@ -37,9 +38,26 @@ pub fn handicap_text(handicap: Handicap) -> Text {
   if handicap < 0 { "+{-Int(handicap)}" } else { "{handicap}" }
 }
 
+// Adds or drops holes at the end, but never drops a score.
+fn Row.scores_for(self, hole_count: Size) -> List<Score> {
+  claim if succeeds {
+    every hole, score in @scores { score is :blank or result.get(hole) == score }
+  }
+
+  if @scores.find_last_where(score => score is not :blank) is some(last) and last >= hole_count {
+    fail Mistake { message: "Hole {last + 1} has scores. Erase them before you remove it." }
+  }
+
+  List.filled_by(hole_count, hole => if hole < @scores.size { @scores[hole] } else { Score.blank })
+}
+
 fn Row.to_player(self, hole_count: Size) -> Player? {
   (name, number) = (unicode.trim(@name), unicode.trim(@handicap))
-  if name.is_empty() and number.is_empty() { return none }
+  if name.is_empty() and number.is_empty() {
+    if @scores.all(score => score is :blank) { return none }
+    fail Mistake { message: "That player has scores. Erase them before you remove the player." }
+  }
+
   if name.is_empty() {
     fail Mistake { message: "The handicap {number} has no name beside it." }
   }
@@ -47,7 +65,19 @@ fn Row.to_player(self, hole_count: Size) -> Player? {
   handicap = parse_handicap(number)
     else fail Mistake { message: "{name} needs a handicap in whole strokes, such as 0, 18 or +2." }
 
-  Player { name, handicap, scores: List.filled(hole_count, Score.blank) }
+  Player { name, handicap, scores: @scores_for(hole_count) }
+}
+
+// Returns the form for correcting a card.
+pub fn Form.of(card: Card) -> Form {
+  var rows = card.players.map(player => Row {
+    name: player.name,
+    handicap: handicap_text(player.handicap),
+    scores: player.scores,
+  })
+
+  rows.grow_to(max_players, Row {})
+  Form { ranks: card.ranks.map(rank => "{rank}").join(" "), rows }
 }
 
 pub fn Form.to_card(self) -> Card {

@@ -1,4 +1,4 @@
-import ./samples { player }
+import ./samples { finished_card, player }
 
 fn form(ranks: Str, rows: [(Str, Str)]) -> Form {
   Form { ranks, rows: rows.map(((name, handicap)) => Row { name, handicap }) }
@@ -36,4 +36,31 @@ expect parse_handicap("-2") == -2
 
 test "a handicap reads back as it's shown" (handicap: Handicap) {
   expect parse_handicap(handicap_text(handicap)) == handicap
+}
+
+test "correcting a card keeps its scores" {
+  var filled = Form.of(finished_card())
+  expect filled.to_card() == finished_card()
+
+  filled.ranks.add(" 5")
+  filled.rows[1].name = "Rob"
+  filled.rows[1].handicap = "9"
+  filled.rows[3] = Row { name: "Di", handicap: "1" }
+  expect filled.to_card().players == [
+    player("Ann", 0, "4 4 3 5 _"),
+    player("Rob", 9, "5 5 5 3 _"),
+    player("Cy", 5, "6 X 6 4 _"),
+    player("Di", 1, "_ _ _ _ _"),
+  ]
+}
+
+test "a hole or a player can be removed only if it has no scores" {
+  players = [player("Ann", 0, "_ _ _"), player("Bob", 0, "4 X _"), player("Cy", 0, "5 _ _")]
+  var filled = Form.of(Card.new([1, 2, 3], players))
+  (filled.ranks, filled.rows[0].name, filled.rows[0].handicap) = ("1 2", "", "")
+  expect filled.to_card().players == [player("Bob", 0, "4 X"), player("Cy", 0, "5 _")]
+  expect mistake_in(Form { ..filled, ranks: "1" }).starts_with("Hole 2 has scores.")
+
+  (filled.rows[2].name, filled.rows[2].handicap) = ("", "")
+  expect mistake_in(filled).starts_with("That player has scores.")
 }

@@ -8,10 +8,12 @@ import ./setup_view
 pub fn show(edit app: App, file: CardFile) {
   if edit app.form is some(form) {
     if setup_view.show(edit form, app.mistake) { app.submit_form() }
+    if app.scoring is not none and ui.is_pressed(:escape, help: "cancel") { app.cancel_form() }
     if ui.is_pressed(:char('q'), mods: :ctrl, help: "quit") { ui.quit() }
     ui.key_help()
   } else if edit app.scoring is some(scoring) {
     card_view.show(edit scoring, file)
+    if ui.is_pressed(:char('e')) { app.open_form() }
     if ui.is_pressed(:char('q')) { ui.quit() }
   }
 }

@@ -51,3 +51,46 @@ test "the contests follow the scores as they're typed" {
   expect screen_after("{setup_keys}45645x").contains("Ann leads Bob           1 up, 2 left")
   expect screen_after("{setup_keys}45645x356").contains("Ann beat Bob                   2 & 1")
 }
+
+// Opens the form, and changes Ann's handicap from 0 to 4.
+const correct_ann = "e\r\r\x7f4"
+
+test "a corrected handicap changes the contests" {
+  screen = screen_after("{setup_keys}456{correct_ann}\r\r\r\r\r\r\r")
+  expect screen.contains("Ann          4  _  _  _      4     3")
+    and screen.contains("Ann leads Bob")
+}
+
+test "Esc leaves the card as it was" {
+  expect screen_after("{setup_keys}456{correct_ann}\x1b") == screen_after("{setup_keys}456")
+}
+
+test "no keys break either screen, at any size" (choices: List<u8>, columns: u8, rows: u8) {
+  keys = [
+    "1",
+    "4",
+    "0",
+    "x",
+    "+",
+    "-",
+    "e",
+    " ",
+    "\r",
+    "\t",
+    "\x7f",
+    "\x1b",
+    "\x1b[3~",
+    "\x1b[F",
+    up,
+    down,
+    right,
+  ]
+  var app = App {}, session = ui.Session.new((columns % 100, rows % 30))
+  session.send_keys(setup_keys)
+  for choice in choices.first_items(40) { session.send_keys(keys[choice % keys.size]) }
+  _ = session.render((edit provider) => with ui.View = edit provider {
+    show(edit app, CardFile.new())
+  })
+
+  expect app.scoring is not none
+}
