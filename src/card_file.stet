@@ -29,6 +29,8 @@ pub type CardFile {
   pub readonly card: Card? = none,
   // Why the latest save failed, if it did.
   pub readonly problem: Text? = none,
+  // The file was edited by hand, so its results may not follow from its scores.
+  is_edited: Bool = false,
   // What the file may hold if nobody else has changed it. There can be several, since a save that
   // fails may still have replaced the file.
   own_versions: List<List<u8>> = [],
@@ -41,11 +43,14 @@ pub fn CardFile.new() -> CardFile { CardFile {} }
 // A missing file is a new card. A damaged one fails, so that it's never saved over.
 pub fn CardFile.open(path: Path) -> CardFile {
   contents = io.read(path) catch io.Error { reason: :missing, .. } { return CardFile.new() }
-  CardFile { card: from_json(contents), own_versions: [contents] }
+  card = from_json(contents)
+  CardFile { card, is_edited: to_json(card).bytes != contents, own_versions: [contents] }
 }
 
 // After a failed save the file's contents aren't known, even if the card has been changed back.
-pub fn CardFile.holds(self, card: Card) -> Bool { @problem is none and @card == card }
+pub fn CardFile.holds(self, card: Card) -> Bool {
+  @problem is none and not @is_edited and @card == card
+}
 
 // Sets `problem` if it fails. It won't save over scores that another run has put in the file.
 pub fn CardFile.save(edit self, path: Path, card: Card) {

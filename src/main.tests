@@ -96,6 +96,20 @@ test "of two runs on one file, the second to save is told, and prints its card" 
   })
 }
 
+test "a card that was finished by hand gets its results" with scenarios {
+  scenarios.run(main, autostart: false, () => {
+    ann = `{"name":"Ann\u001b[2J","handicap":0,"scores":[{"holed":4}]}`
+    bob = `{"name":"Bob","handicap":0,"scores":["picked_up"]}`
+    write_file("round.json", "\{\"ranks\":[1],\"players\":[{ann},{bob}]}")
+    app = open_round()
+    press(app, "", "Finished, and saved with its results")
+    expect file_has(`"state": "won"`)
+
+    // A name can't send the terminal commands.
+    expect not app.terminal_output().contains("Ann\x1b[2J")
+  })
+}
+
 test "a file that isn't a card is left alone" with scenarios {
   scenarios.run(main, autostart: false, () => {
     contents = each("shopping list", `{"ranks":[],"players":[]}`)
