@@ -1,7 +1,7 @@
-// Types into the built program, PROGRAM, on a terminal of its own, and checks what it draws.
-//
-// Keep this to starting, a key or two and quitting. Test whole screens with a ui.Session.
+// Plays a round of 18 holes in the built program, PROGRAM, on a terminal of its own, and checks
+// what it draws and saves.
 import exec
+import io
 import net
 import settings
 import tasks
@@ -29,11 +29,23 @@ fn main() {
   terminal = Exec.stream(child, :input) else panic("it has no terminal")
   var screen = tui.Pane.new(80, 24, 0)
   wait_for(terminal, edit screen, "Course")
-  terminal.add("1\rAnn\r0\rBob\r0\r\r\r".bytes)
+  terminal.add("7 15 1 11 3 17 9 13 5 8 16 2 12 4 18 10 14 6\r".bytes)
+  terminal.add("Ann\r0\rBob\r20\rCy\r+2\rDi\r36\r\r".bytes)
   wait_for(terminal, edit screen, "Gross")
+
+  // Bob's second strokes on holes 3 and 12 are all that separates him from Ann. Di picks up once.
+  terminal.add("{"4546".repeat(17)}454x".bytes)
+  wait_for(terminal, edit screen, "Finished, and saved")
+  for result in ["1. Bob          net 70", "Bob beat Ann                   2 & 1", "incomplete"] {
+    wait_for(terminal, edit screen, result)
+  }
+
   terminal.add("q".bytes)
 
   // Read to the end, since it can't end while the terminal's buffer is full.
   while tasks.limit_waits(10s, () => terminal.next()) is not none {}
   if not exec.wait_for_end(child) is :exited(0) { panic("it didn't end cleanly") }
+  if not io.read_text("round.json").contains(`"unclaimed_skins": 6`) {
+    panic("it didn't save the results")
+  }
 }
