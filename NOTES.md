@@ -20,3 +20,23 @@
 4. If I pick up, I lose that hole and my stroke total is incomplete, so it can't win.
 5. Typing in one box never changes another.
 6. The scores that I typed aren't lost, and a finished card is saved with every contest's result.
+
+## Other rules
+- A course has any number of holes. Its ranks must differ but may have gaps, so nine holes can keep
+  the ranks printed for eighteen.
+- A handicap is a whole number. `+2` and `-2` both mean a plus handicap, which gives strokes back on
+  the easiest holes.
+- Players' names must differ by more than their case.
+- A match counts the holes that both players have finished, in the card's order. A skipped hole is
+  still left to play. Skins wait at the first hole that anyone hasn't finished.
+- Correcting a score, a rank or a handicap scores every contest again, and can reopen a match.
+- Stroke play has no places until the card is finished. Equal totals share a place, with no
+  countback.
+- In the form, scores stay with their row and their hole's number. A player or a hole that has
+  scores can't be removed until they're erased. What's typed in the form is saved only once it's
+  submitted.
+- A file that isn't a valid card is refused and left alone. A valid one that was edited by hand is
+  saved again when it's opened, with its results worked out afresh.
+- If a save fails, the screen says so, scoring goes on and the save is tried again. A file that
+  something else has changed since it was opened isn't saved over. If the card still can't be saved
+  at the end, it's printed, and the exit code is 1.
