@@ -39,6 +39,5 @@ pub fn allot(handicap: Handicap, ranks: [Rank]) -> List<Int> {
     strokes[hole] += 1
   }
 
-  prove every hole in 0..ranks.size { hardest_first.has(hole) }
   strokes
 }

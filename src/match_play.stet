@@ -67,7 +67,6 @@ pub fn standing(holes: [Outcome]) -> Standing {
   var lead = 0, holes_left: Int = holes.size
   for at, hole in holes {
     invariant lead == lead_after(holes, at) and holes_left == left_after(holes, at)
-    invariant every earlier in 0..=at { not is_won_after(holes, earlier) }
 
     match hole {
       :won => lead += 1

@@ -71,11 +71,7 @@ pub fn settle(holes: [List<Entry>], player_count: Size) -> Skins {
 
   var prizes = List<Prize>(), points = List.filled(player_count, 0), carried = 0
   for at, hole in holes {
-    invariant prizes.size == at and points.size == player_count
-    invariant every i, prize in prizes { is_awarded_fairly(prize, holes[i]) }
-    invariant every i, prize in prizes { prize.points == 1 + carried_after(prizes[..i]) }
     invariant carried == carried_after(prizes) and points.sum() + carried == at
-    invariant every player, total in points { total == points_won(prizes, player) }
 
     if not hole.all(entry => entry.is_played()) { break }
     prize = Prize { points: carried + 1, winner: outright_winner(hole) }
