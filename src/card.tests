@@ -1,5 +1,6 @@
 import ./match_play { Standing }
-import ./samples { finished_card, player }
+import ./model
+import ./samples { Sketch, Stage, finished_card, player }
 import ./stroke_play { Total }
 
 test "one card scores all three contests" {
@@ -35,79 +36,16 @@ test "a card is refused unless its holes and players make sense" {
   expect Card.new([1, 2], [ann, player("Bob", 0, "_")]) fails Invalid.wrong_score_count("Bob")
 }
 
-// The scores are close together, so that ties are common.
-table Box | score: Score {
-  three   | :holed(3)
-  four    | :holed(4)
-  five    | :holed(5)
-  six     | :holed(6)
-  pick_up | :picked_up
+test "a match is won on the hole that settles it, even after a skipped one" {
+  card = Card.new([1, 2, 3, 4], [player("Ann", 0, "_ 4 4 4"), player("Bob", 0, "4 5 5 5")])
+  expect card.matches()[0].standing == Standing { lead: 3, holes_left: 1, won_on: 3 }
 }
 
-type SmallHandicap = i32 where -3 <= it <= 12
-
-// Worse than any adjusted score, which is how the model loses a hole that's picked up.
-const picked_up_net = 1000
-
-// Deals out the strokes one at a time: from the hardest hole, or back from the easiest.
-fn model_nets(golfer: Player, ranks: [Rank]) -> List<Int> {
-  var nets: List<Int> = golfer.scores.map(score => if score is :holed(n) { Int(n) } else { 0 })
-  order = if golfer.handicap > 0 { ranks.sorted() } else { ranks.sorted().reversed() }
-  for dealt in 0..Int(golfer.handicap).abs() {
-    nets[ranks.find(order[dealt % order.size]) else panic("no rank")] -= Int(golfer.handicap).sign()
-  }
-
-  for hole, score in golfer.scores {
-    if score is :picked_up { nets[hole] = picked_up_net }
-  }
-
-  nets
-}
-
-fn model_match(mine: [Int], theirs: [Int]) -> (Int, Int) {
-  var lead = 0, played = 0
-  while played < mine.size and lead.abs() <= mine.size - played {
-    lead += (theirs[played] - mine[played]).sign()
-    played += 1
-  }
-
-  (lead, mine.size - played)
-}
-
-fn model_points(nets: [List<Int>]) -> List<Int> {
-  var points = List.filled(nets.size, 0), pot = 0
-  for hole in 0..nets[0].size {
-    pot += 1
-    scores = nets.map(row => row[hole])
-    ranked = scores.sorted()
-    if ranked[0] < ranked[1] {
-      points[scores.find(ranked[0]) else panic("no score")] += pot
-      pot = 0
-    }
-  }
-
-  points
-}
-
-test "a finished card agrees with a plain model of the spec" (
-  holes: List<(u8, [Box; 4])>,
-  handicaps: [SmallHandicap; 4],
-) {
-  if holes.is_empty() { return }
-  ranks: List<Rank> = List.filled_by(holes.size, at => Int(holes[at].0) * holes.size + at + 1)
-  players = List.filled_by(each(2, 3, 4), at => {
-    Player { name: "P{at}", handicap: handicaps[at], scores: holes.map(hole => hole.1[at].score) }
-  })
-
-  card = Card.new(ranks, players)
-  nets = players.map(golfer => model_nets(golfer, ranks))
-
-  expect card.totals().map(total => total?.net)
-    == nets.map(row => if row.has(picked_up_net) { none } else { some(row.sum()) })
-  expect card.skins().points == model_points(nets)
-  expect card.matches().size == players.size * (players.size - 1) / 2
-  for game in card.matches() {
-    expect (game.standing.lead, game.standing.holes_left)
-      == model_match(nets[game.first], nets[game.second])
-  }
+test "a card agrees with a plain model of the spec, at any stage of the round" (sketch: Sketch) {
+  card = sketch.card(each(2, 3, 4), each(Stage.all))
+  expect card.rounds().map(round => round.map(entry => entry.allowance))
+    == card.players.map(golfer => model.strokes(golfer, card.ranks))
+  expect card.totals() == model.totals(card)
+  expect card.matches() == model.matches(card)
+  expect card.skins() == model.skins(card)
 }

@@ -1,6 +1,6 @@
 // Cards for the tests of several modules.
 import ./card { Card, Player }
-import ./handicap { Handicap }
+import ./handicap { Handicap, Rank }
 import ./score { Gross, Score }
 
 // Reads scores such as "4 5 X _", where X is a pick-up and _ is a blank.
@@ -26,4 +26,52 @@ pub fn finished_card() -> Card {
     [2, 4, 1, 3],
     [player("Ann", 0, "4 4 3 5"), player("Bob", 2, "5 5 5 3"), player("Cy", 5, "6 X 6 4")],
   )
+}
+
+// The scores are close together, so that ties are common.
+pub table Box | score: Score {
+  three       | :holed(3)
+  four        | :holed(4)
+  five        | :holed(5)
+  six         | :holed(6)
+  pick_up     | :picked_up
+}
+
+pub type SmallHandicap = i32 where -3 <= it <= 12
+
+pub data SketchedHole { difficulty: u8, boxes: [Box; 4] }
+
+// What a test generates to get a valid card.
+pub data Sketch {
+  first_hole: SketchedHole,
+  other_holes: List<SketchedHole>,
+  handicaps: [SmallHandicap; 4],
+  // These pick boxes, which are counted in the order that they're typed.
+  stopped_at: u8,
+  skipped: (u8, u8, u8),
+}
+
+pub type Stage = finished | under_way | with_gaps
+
+const names: List<Text> = ["Ann", "Bob", "Cy", "Di"]
+
+pub fn Sketch.card(self, player_count: Int, stage: Stage) -> Card {
+  holes = [@first_hole] + @other_holes
+  box_count = holes.size * player_count
+  blanks: List<Int> = match stage {
+    :finished => []
+    :under_way => List.filled_by(@stopped_at % box_count + 1, back => box_count - 1 - back)
+    :with_gaps => [@skipped.0, @skipped.1, @skipped.2].map(box => box % box_count)
+  }
+
+  ranks = List.filled_by(holes.size, at => Rank(Int(holes[at].difficulty) * holes.size + at + 1))
+  players = List.filled_by(player_count, row => Player {
+    name: names[row],
+    handicap: @handicaps[row],
+    scores: List.filled_by(holes.size, at => {
+      if blanks.has(at * player_count + row) { Score.blank } else { holes[at].boxes[row].score }
+    }),
+  })
+
+  Card.new(ranks, players)
 }

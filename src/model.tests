@@ -1,0 +1,86 @@
+// A slow, plain model of the spec. It borrows the program's types, but must never call its code,
+// or one slip would change both.
+import ./card { Card, Match, Player }
+import ./handicap { Rank }
+import ./match_play { Standing }
+import ./skins { Prize, Skins }
+import ./stroke_play { Total }
+
+// Deals out the strokes one at a time: from the hardest hole, or back from the easiest.
+pub fn strokes(golfer: Player, ranks: [Rank]) -> List<Int> {
+  var dealt = List.filled(ranks.size, 0)
+  order = if golfer.handicap > 0 { ranks.sorted() } else { ranks.sorted().reversed() }
+  for turn in 0..Int(golfer.handicap).abs() {
+    dealt[ranks.find(order[turn % order.size]) else panic("no rank")] += Int(golfer.handicap).sign()
+  }
+
+  dealt
+}
+
+// Worse than any adjusted score, which is how the model loses a hole that's picked up.
+const picked_up_net = 1000
+
+// Returns each player's adjusted scores. A blank box has none.
+fn nets(card: Card) -> List<List<Int?>> {
+  card.players.map(golfer => {
+    dealt = strokes(golfer, card.ranks)
+    List.filled_by(dealt.size, hole => match golfer.scores[hole] {
+      :blank => none
+      :picked_up => some(picked_up_net)
+      :holed(gross) => some(Int(gross) - dealt[hole])
+    })
+  })
+}
+
+pub fn totals(card: Card) -> List<Total?> {
+  adjusted = nets(card)
+  List.filled_by(card.players.size, row => {
+    scores = card.players[row].scores
+    if scores.has(:picked_up) { return none }
+    some(Total {
+      holes: scores.count(score => score is not :blank),
+      gross: scores.sum(score => if score is :holed(gross) { Int(gross) } else { 0 }),
+      net: adjusted[row].sum(net => net else 0),
+    })
+  })
+}
+
+fn standing(mine: [Int?], theirs: [Int?]) -> Standing {
+  var now = Standing { lead: 0, holes_left: mine.size, won_on: none }
+  for hole in 0..mine.size {
+    if now.won_on is none and mine[hole] is some(my_net) and theirs[hole] is some(their_net) {
+      now.lead += (their_net - my_net).sign()
+      now.holes_left -= 1
+      if now.lead.abs() > now.holes_left { now.won_on = hole }
+    }
+  }
+
+  now
+}
+
+pub fn matches(card: Card) -> List<Match> {
+  adjusted = nets(card)
+  [(0, 1), (0, 2), (0, 3), (1, 2), (1, 3), (2, 3)]
+    .filter(((_, second)) => second < adjusted.size)
+    .map(((first, second)) => Match {
+      first,
+      second,
+      standing: standing(adjusted[first], adjusted[second]),
+    })
+}
+
+pub fn skins(card: Card) -> Skins {
+  adjusted = nets(card)
+  var prizes = List<Prize>(), points = List.filled(adjusted.size, 0), pot = 0
+  for hole in 0..card.ranks.size {
+    scores = adjusted.filter_map(row => row[hole])
+    if scores.size < adjusted.size { break }
+    pot += 1
+    ranked = scores.sorted()
+    winner = if ranked[0] < ranked[1] { scores.find(ranked[0]) } else { none }
+    prizes.push(Prize { points: pot, winner })
+    if winner is some(row) { points[row] += replace(edit pot, 0) }
+  }
+
+  Skins { prizes, points, carried: pot }
+}
