@@ -1,7 +1,8 @@
 import system { FakeDisk }
 import ./card { Invalid }
 import ./score { Score }
-import ./samples { finished_card, player }
+import ./model
+import ./samples { Sketch, Stage, finished_card, player }
 
 with Fs, Disk, FileInfo, FileControl = FakeDisk.new()
 
@@ -23,6 +24,14 @@ test "an unfinished card has no results yet" {
   var card = finished_card()
   card.write(1, 3, :blank)
   expect not to_json(card).contains("results")
+}
+
+test "the file has the model's results exactly when the card is finished" (sketch: Sketch) {
+  stage = each(Stage.all)
+  card = sketch.card(each(2, 3, 4), stage)
+  results = if stage is :finished { some(model.results(card)) } else { none }
+  expect json.decode<Saved>(to_json(card))
+    == Saved { ranks: card.ranks, players: card.players, results }
 }
 
 test "a card reads back as it was saved" (name: Text, handicap: i32, boxes: List<(Score, Score)>) {

@@ -3,6 +3,7 @@
 import ./card { Card, Match, Player }
 import ./handicap { Rank }
 import ./match_play { Standing }
+import ./results { MatchResult, Results, SkinsResult, StrokeResult }
 import ./skins { Prize, Skins }
 import ./stroke_play { Total }
 
@@ -83,4 +84,59 @@ pub fn skins(card: Card) -> Skins {
   }
 
   Skins { prizes, points, carried: pot }
+}
+
+// Lists the players from the lowest total up, and then those who have no place. Ties stay in the
+// card's order.
+fn stroke_results(card: Card) -> List<StrokeResult> {
+  sums = totals(card)
+  is_finished = nets(card).all(row => row.all(net => net is not none))
+  ranked = sums.filter_map(total => total?.net).sorted()
+  rows = List.filled_by(sums.size, row => StrokeResult {
+    player: card.players[row].name,
+    total: sums[row],
+    place: if is_finished and sums[row] is some(total) {
+      ranked.find(total.net).map(at => at + 1)
+    } else {
+      none
+    },
+  })
+
+  places: List<Int?> = [1, 2, 3, 4, none]
+  places.flat_map(place => rows.filter(row => row.place == place))
+}
+
+fn match_result(card: Card, game: Match) -> MatchResult {
+  (lead, holes_left) = (game.standing.lead, game.standing.holes_left)
+  var row = MatchResult {
+    player: card.players[game.first].name,
+    opponent: card.players[game.second].name,
+    state: :playing,
+    holes_up: max(lead, -lead),
+    holes_left,
+  }
+
+  if lead < 0 { swap(edit row.player, edit row.opponent) }
+  if row.holes_up > holes_left { row.state = :won }
+  if lead == 0 and holes_left == 0 { row.state = :halved }
+  row
+}
+
+pub fn results(card: Card) -> Results {
+  settled = skins(card)
+  var skins_rows = List<SkinsResult>()
+  for points in reverse 0..=card.ranks.size {
+    for row, golfer in card.players {
+      if settled.points[row] == points {
+        skins_rows.push(SkinsResult { player: golfer.name, points })
+      }
+    }
+  }
+
+  Results {
+    stroke_play: stroke_results(card),
+    matches: matches(card).map(game => match_result(card, game)),
+    skins: skins_rows,
+    unclaimed_skins: settled.carried,
+  }
 }

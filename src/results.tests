@@ -1,4 +1,5 @@
-import ./samples { finished_card, player }
+import ./model
+import ./samples { Sketch, Stage, finished_card, player }
 
 test "a finished card has a result for every contest" {
   results = Results.of(finished_card())
@@ -26,4 +27,27 @@ test "nobody wins stroke play by having played fewer holes" {
 test "a match that's level after the last hole is halved" {
   results = Results.of(Card.new([1, 2], [player("Ann", 0, "4 X"), player("Bob", 0, "5 9")]))
   expect results.matches[0].state is :halved
+}
+
+test "each of four players has their own points and place" {
+  results = Results.of(
+    Card.new(
+      [1, 2, 3, 4, 5, 6],
+      [
+        player("Ann", 0, "4 4 4 4 4 4"),
+        player("Bob", 0, "3 4 4 4 4 6"),
+        player("Cy", 0, "4 4 3 4 4 4"),
+        player("Di", 0, "4 4 4 4 4 2"),
+      ],
+    )
+  )
+  expect results.skins.map(row => (row.player, row.points))
+    == [("Di", 3), ("Cy", 2), ("Bob", 1), ("Ann", 0)]
+  expect results.stroke_play.map(row => (row.player, row.place))
+    == [("Di", 1), ("Cy", 2), ("Ann", 3), ("Bob", 4)]
+}
+
+test "the results agree with a plain model of the spec" (sketch: Sketch) {
+  card = sketch.card(each(2, 3, 4), each(Stage.all))
+  expect Results.of(card) == model.results(card)
 }
