@@ -1,7 +1,7 @@
 // The card: the course, the players and their scores. Every contest is worked out from it afresh,
 // so correcting a score corrects them all.
 import unicode
-import ./handicap { Handicap, Rank, allot }
+import ./handicap { Handicap, Rank, allot, strokes_on }
 import ./match_play
 import ./score { Entry, Score }
 import ./skins { Skins }
@@ -17,6 +17,9 @@ pub data Player { name: Text, handicap: Handicap, scores: List<Score> }
 pub type Card { pub readonly ranks: List<Rank>, pub readonly players: List<Player> }
   claim not @ranks.is_empty() and min_players <= @players.size <= max_players
   claim every player in @players { player.scores.size == @ranks.size }
+  claim every a in 0..@ranks.size {
+    every b in 0..a { @ranks[a] != @ranks[b] }
+  }
 
 // Why a course and some players don't make a card.
 pub type Invalid =
@@ -41,6 +44,8 @@ pub Invalid is Shown {
 }
 
 pub fn Card.new(take ranks: List<Rank>, take players: List<Player>) -> Card {
+  claim if succeeds { result.ranks == old ranks and result.players == old players }
+
   if ranks.is_empty() { fail Invalid.no_holes }
   var seen_ranks = Set<Int>()
   for rank in ranks {
@@ -74,13 +79,34 @@ pub fn Card.write(edit self, player: Size, hole: Size, score: Score) {
   @players[player].scores[hole] = score
 }
 
-pub fn Card.is_finished(self) -> Bool { @players.all(player => not player.scores.has(:blank)) }
+pub fn Card.is_finished(self) -> Bool {
+  claim result == every player in @players {
+    every score in player.scores { score is not :blank }
+  }
+
+  @players.all(player => not player.scores.has(:blank))
+}
+
+// What a player scored on a hole, with the strokes that their own handicap gives them there.
+pub spec fn Card.entry(self, player: Int, hole: Int) -> Entry {
+  require 0 <= player < @players.size and 0 <= hole < @ranks.size
+
+  golfer = @players[player]
+  Entry { score: golfer.scores[hole], allowance: strokes_on(golfer.handicap, @ranks, hole) }
+}
+
+pub spec fn Card.entries_of(self, player: Int) -> [Entry] {
+  require 0 <= player < @players.size
+
+  range_list(0, @ranks.size).map(hole => @entry(player, hole))
+}
 
 // Returns a player's scores, each with the handicap strokes that they get on that hole.
 pub fn Card.round(self, player: Size) -> List<Entry> {
   require player < @players.size
   claim result.size == @ranks.size
   claim every hole, entry in result { entry.score == @players[player].scores[hole] }
+  claim result == @entries_of(player)
   claim result.sum(entry => entry.allowance) == @players[player].handicap
 
   allowances = allot(@players[player].handicap, @ranks)
@@ -93,6 +119,9 @@ pub fn Card.round(self, player: Size) -> List<Entry> {
 }
 
 pub fn Card.rounds(self) -> List<List<Entry>> {
+  claim result.size == @players.size
+  claim every player, round in result { round == @entries_of(player) }
+
   List.filled_by(@players.size, player => @round(player))
 }
 

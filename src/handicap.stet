@@ -6,12 +6,27 @@ pub type Handicap = i32
 // A hole's difficulty, where 1 is the hardest.
 pub type Rank = Int where it >= 1
 
+// A card's ranks all differ. For any other list, the earlier of two equal holes comes first.
+pub spec fn is_harder(ranks: [Rank], hole: Int, other: Int) -> Bool {
+  0 <= hole < ranks.size
+    and 0 <= other < ranks.size
+    and (ranks[hole] < ranks[other] or (ranks[hole] == ranks[other] and hole < other))
+}
+
+// The strokes that a player is due on one hole, which the card's claims are stated in.
+pub spec fn strokes_on(handicap: Handicap, ranks: [Rank], hole: Int) -> Int {
+  if ranks.is_empty() { return 0 }
+  harder = range_list(0, ranks.size).count(other => is_harder(ranks, other, hole))
+  Int(handicap).floor_div(ranks.size) + Int(harder < Int(handicap).floor_mod(ranks.size))
+}
+
 // Returns the strokes that a player gets on each hole. Every hole gets an equal share, and what's
 // left over goes to the hardest. The share is rounded down, so a plus handicap gives its strokes
 // back on the easiest holes.
 pub fn allot(handicap: Handicap, ranks: [Rank]) -> List<Int> {
   require not ranks.is_empty()
   claim result.size == ranks.size
+  claim every hole, due in result { due == strokes_on(handicap, ranks, hole) }
   claim result.sum() == handicap
 
   // A harder hole never gets fewer strokes than an easier one.
@@ -29,6 +44,19 @@ pub fn allot(handicap: Handicap, ranks: [Rank]) -> List<Int> {
   share = Int(handicap).floor_div(ranks.size)
   left_over = Int(handicap).floor_mod(ranks.size)
   hardest_first = List.filled_by(ranks.size, hole => hole).sorted_by(hole => ranks[hole])
+  prove is_permutation(hardest_first, range_list(0, ranks.size))
+  prove every a, x in hardest_first {
+    every b, y in hardest_first { is_harder(ranks, x, y) == (a < b) }
+  }
+
+  prove every place, hole in hardest_first {
+    range_list(0, ranks.size).count(other => is_harder(ranks, other, hole)) == place
+  } by {
+    prove hardest_first[..place].count(other => is_harder(ranks, other, hole)) == place
+    prove hardest_first[place..].count(other => is_harder(ranks, other, hole)) == 0
+    prove hardest_first.count(other => is_harder(ranks, other, hole)) == place
+  }
+
   var strokes = List.filled(ranks.size, share)
   for at, hole in hardest_first[..left_over] {
     invariant strokes.sum() == share * ranks.size + at
