@@ -127,22 +127,60 @@ pub fn Card.rounds(self) -> List<List<Entry>> {
 
 // Returns each player's stroke play total, which is none if it's incomplete.
 pub fn Card.totals(self) -> List<stroke_play.Total?> {
+  claim result.size == @players.size
+  claim every player, total in result { total == stroke_play.total(@entries_of(player)) }
+
+  // If I pick up, it's my total that's incomplete, and nobody else's.
+  claim every player, total in result { (total is none) == @players[player].scores.has(:picked_up) }
+
   @rounds().map(round => stroke_play.total(round))
 }
 
 // `first` and `second` are positions in the card's players.
 pub data Match { first: Size, second: Size, standing: match_play.Standing }
 
+// How each hole went for the first of two players, in the card's order.
+pub spec fn Card.outcomes(self, first: Int, second: Int) -> [match_play.Outcome] {
+  require 0 <= first < @players.size and 0 <= second < @players.size
+
+  range_list(0, @ranks.size)
+    .map(hole => match_play.outcome(@entry(first, hole), @entry(second, hole)))
+}
+
+spec fn count_between(matches: [Match], first: Int, second: Int) -> Int {
+  matches.count(game => game.first == first and game.second == second)
+}
+
 // Every pair of players has a match.
 pub fn Card.matches(self) -> List<Match> {
+  claim every game in result { game.first < game.second < @players.size }
+  claim every second in 0..@players.size {
+    every first in 0..second { count_between(result, first, second) == 1 }
+  }
+
+  claim every game in result {
+    game.standing == match_play.standing(@outcomes(game.first, game.second))
+  }
+
   rounds = @rounds()
   var matches = List<Match>()
   for first in 0..rounds.size {
+    invariant every b in 0..rounds.size {
+      every a in 0..b { count_between(matches, a, b) == Int(a < first) }
+    }
+
     for second in first + 1..rounds.size {
+      invariant every b in 0..rounds.size {
+        every a in 0..b {
+          count_between(matches, a, b) == Int(a < first or (a == first and b < second))
+        }
+      }
+
       holes = List.filled_by(@ranks.size, hole => {
         match_play.outcome(rounds[first][hole], rounds[second][hole])
       })
 
+      prove holes == @outcomes(first, second)
       matches.push(Match { first, second, standing: match_play.standing(holes) })
     }
   }
@@ -150,7 +188,16 @@ pub fn Card.matches(self) -> List<Match> {
   matches
 }
 
+pub spec fn Card.entries_on(self, hole: Int) -> [Entry] {
+  require 0 <= hole < @ranks.size
+
+  range_list(0, @players.size).map(player => @entry(player, hole))
+}
+
 pub fn Card.skins(self) -> Skins {
+  claim result
+    == skins.settle(range_list(0, @ranks.size).map(hole => @entries_on(hole)), @players.size)
+
   rounds = @rounds()
   skins.settle(List.filled_by(@ranks.size, hole => rounds.map(round => round[hole])), rounds.size)
 }
