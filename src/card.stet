@@ -162,6 +162,17 @@ pub fn Card.matches(self) -> List<Match> {
     game.standing == match_play.standing(@outcomes(game.first, game.second))
   }
 
+  claim every game in result {
+    (game.standing.won_on is not none) == (game.standing.lead.abs() > game.standing.holes_left)
+  }
+
+  // A finished card leaves no match open.
+  claim if @is_finished() {
+    every game in result {
+      game.standing.won_on is not none or game.standing.holes_left == 0
+    }
+  }
+
   rounds = @rounds()
   var matches = List<Match>()
   for first in 0..rounds.size {
@@ -181,6 +192,10 @@ pub fn Card.matches(self) -> List<Match> {
       })
 
       prove holes == @outcomes(first, second)
+      prove if @is_finished() {
+        every hole in holes { hole is not :unplayed }
+      }
+
       matches.push(Match { first, second, standing: match_play.standing(holes) })
     }
   }
@@ -197,6 +212,9 @@ pub spec fn Card.entries_on(self, hole: Int) -> [Entry] {
 pub fn Card.skins(self) -> Skins {
   claim result
     == skins.settle(range_list(0, @ranks.size).map(hole => @entries_on(hole)), @players.size)
+
+  // On a finished card, every hole's point has been won or is still carried.
+  claim if @is_finished() { result.points.sum() + result.carried == @ranks.size }
 
   rounds = @rounds()
   skins.settle(List.filled_by(@ranks.size, hole => rounds.map(round => round[hole])), rounds.size)

@@ -26,7 +26,56 @@ pub data Results {
   unclaimed_skins: Int,
 }
 
+spec fn is_match_result_of(row: MatchResult, card: Card, game: Match) -> Bool {
+  require game.first < card.players.size and game.second < card.players.size
+
+  (first, second) = (card.players[game.first].name, card.players[game.second].name)
+  lead = game.standing.lead
+  is_named_in_order = if lead >= 0 {
+    row.player == first and row.opponent == second and row.holes_up == lead
+  } else {
+    row.player == second and row.opponent == first and row.holes_up == -lead
+  }
+
+  is_named_in_order and row.holes_left == game.standing.holes_left
+}
+
 pub fn Results.of(card: Card) -> Results {
+  // Each player has one row in stroke play and one in skins, with their own figures.
+  claim result.stroke_play.size == card.players.size and result.skins.size == card.players.size
+  claim every player, golfer in card.players {
+    any row in result.stroke_play {
+      row.player == golfer.name
+        and row.total == card.totals()[player]
+        and row.place
+          == if card.is_finished() { stroke_play.place(card.totals(), player) } else { none }
+    }
+  }
+
+  claim every player, golfer in card.players {
+    any row in result.skins {
+      row.player == golfer.name and row.points == card.skins().points[player]
+    }
+  }
+
+  claim result.unclaimed_skins == card.skins().carried
+
+  claim result.matches.size == card.matches().size
+  claim every at, game in card.matches() { is_match_result_of(result.matches[at], card, game) }
+  claim every row in result.matches {
+    (row.state is :won) == (row.holes_up > row.holes_left)
+      and (row.state is :halved) == (row.holes_up == 0 and row.holes_left == 0)
+  }
+
+  // A finished card leaves no match open, and accounts for one point a hole.
+  claim if card.is_finished() {
+    every row in result.matches { row.state is not :playing }
+  }
+
+  claim if card.is_finished() {
+    result.skins.sum(row => row.points) + result.unclaimed_skins == card.ranks.size
+  }
+
   (totals, skins) = (card.totals(), card.skins())
   Results {
     stroke_play: List

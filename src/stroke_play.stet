@@ -37,6 +37,8 @@ pub fn total(round: [Entry]) -> Total? {
   sum
 }
 
+spec fn is_lower(total: Total?, than: Total) -> Bool { total is some(sum) and sum.net < than.net }
+
 // Returns a player's place, from 1. Equal totals share a place, and an incomplete one has none.
 pub fn place(totals: [Total?], player: Size) -> Int? {
   require player < totals.size
@@ -47,6 +49,21 @@ pub fn place(totals: [Total?], player: Size) -> Int? {
     }
   }
 
+  // A place is one more than the number of players who did better, so two firsts leave no second.
+  claim if totals[player] is some(mine) {
+    result is some(rank) and rank == 1 + totals.count(other => is_lower(other, mine))
+  }
+
   mine = try totals[player]
   1 + totals.count(other => other is some(theirs) and theirs.net < mine.net)
+}
+
+// Nobody is placed level with or behind a player whom they beat.
+pub proof fn lower_totals_place_higher(totals: [Total?], a: Size, b: Size) {
+  require a < totals.size and b < totals.size
+  claim if totals[a] is some(mine) and totals[b] is some(theirs) {
+    place(totals, a) is some(my_place)
+      and place(totals, b) is some(their_place)
+      and (my_place < their_place) == (mine.net < theirs.net)
+  }
 }
