@@ -63,18 +63,22 @@ pub fn Card.new(take ranks: List<Rank>, take players: List<Player>) -> Card {
   Card { ranks, players }
 }
 
+// The course, the players and every other box are the same on both cards.
+pub spec fn Card.differs_only_at(self, other: Card, player: Int, hole: Int) -> Bool {
+  @ranks == other.ranks and @players.size == other.players.size and every row, golfer in @players {
+    golfer.name == other.players[row].name
+      and golfer.handicap == other.players[row].handicap
+      and every column in 0..@ranks.size {
+        (row == player and column == hole)
+          or golfer.scores[column] == other.players[row].scores[column]
+      }
+  }
+}
+
 pub fn Card.write(edit self, player: Size, hole: Size, score: Score) {
   require player < @players.size and hole < @ranks.size
-  claim @ranks == old @ranks and @players.size == old @players.size
+  claim @differs_only_at(old self, player, hole)
   claim @players[player].scores[hole] == score
-
-  // No other box changes.
-  claim every row in 0..@players.size {
-    every column in 0..@ranks.size {
-      (row == player and column == hole)
-        or @players[row].scores[column] == (old @players)[row].scores[column]
-    }
-  }
 
   @players[player].scores[hole] = score
 }

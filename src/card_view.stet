@@ -28,6 +28,48 @@ pub fn show(edit scoring: Scoring, file: CardFile) {
 
 // Returns false if the key means nothing here.
 fn press(edit scoring: Scoring, key: tui.Key) -> Bool {
+  spec before = old scoring
+
+  // Only the selected box can change, except that Backspace on a blank box erases the one before.
+  claim if key is :backspace and before.score() is :blank {
+    scoring.box() == max(before.box() - 1, 0)
+      and scoring.card.differs_only_at(before.card, scoring.player, scoring.hole)
+  } else {
+    scoring.card.differs_only_at(before.card, before.player, before.hole)
+  }
+
+  // Two keys erase, and no other can lose a score. Those that don't type anything change no box.
+  claim if key is :backspace | :delete {
+    scoring.score() is :blank and scoring.score_in_box_of(before) == :blank
+  } else {
+    before.score() is :blank or scoring.score_in_box_of(before) != :blank
+  }
+
+  claim if key is not :char(_) | :backspace | :delete { scoring.card == before.card }
+  claim if not result { scoring == before }
+
+  // The box gets what was typed.
+  claim if key is :char('x' | 'X') { scoring.score_in_box_of(before) == :picked_up }
+  claim if key is :char(char) and char is '0'..='9' {
+    digit = Int(char) - Int('0')
+    if before.awaits_digit {
+      scoring.score_in_box_of(before) is some(:holed(gross)) and gross == 10 + digit
+    } else if digit > 0 {
+      scoring.score_in_box_of(before) is some(:holed(gross)) and gross == digit
+    } else {
+      scoring == before
+    }
+  }
+
+  // A 1 waits for a second digit only until the next move, even one that stops at the card's edge.
+  claim if key is :enter | :tab | :up | :down | :left | :right | :home | :end {
+    not scoring.awaits_digit
+  }
+
+  claim if scoring.awaits_digit {
+    scoring.box() == before.box() and (before.awaits_digit or key is :char('1'))
+  }
+
   match key {
     :char('x' | 'X') => scoring.pick_up()
     :char('+' | '=') => scoring.add_strokes(1)

@@ -13,9 +13,24 @@ pub type Scoring {
   pub readonly awaits_digit: Bool = false,
 }
   claim @player < @card.players.size and @hole < @card.ranks.size
+  // A second digit can only join a 1 in the same box.
+  claim if @awaits_digit { @card.players[@player].scores[@hole] == :holed(1) }
+  claim every method {
+    if @awaits_digit { @player == old @player and @hole == old @hole }
+  }
+
+// The selected box's position, counting through the players and then the holes.
+pub spec fn Scoring.box(self) -> Int { @hole * @card.players.size + @player }
+
+// What's now in the box that was selected earlier.
+pub spec fn Scoring.score_in_box_of(self, earlier: Scoring) -> Score? {
+  (try @card.players.get(earlier.player)).scores.get(earlier.hole)
+}
 
 // Begins at the first blank box, so that a round carries on where it stopped.
 pub fn Scoring.new(take card: Card) -> Scoring {
+  claim result.card == old card and not result.awaits_digit
+
   for hole in 0..card.ranks.size {
     if card.players.find_where(each => each.scores[hole] is :blank) is some(player) {
       return Scoring { card, player, hole }
