@@ -44,6 +44,10 @@ fn Row.scores_for(self, hole_count: Size) -> List<Score> {
     every hole, score in @scores { score is :blank or result.get(hole) == score }
   }
 
+  claim if succeeds {
+    every hole, score in result { score is :blank or @scores.get(hole) == score }
+  }
+
   if @scores.find_last_where(score => score is not :blank) is some(last) and last >= hole_count {
     fail Mistake { message: "Hole {last + 1} has scores. Erase them before you remove it." }
   }
@@ -51,7 +55,22 @@ fn Row.scores_for(self, hole_count: Size) -> List<Score> {
   List.filled_by(hole_count, hole => if hole < @scores.size { @scores[hole] } else { Score.blank })
 }
 
+// The player has each of the row's scores on the same hole, and no others.
+spec fn Row.is_kept_by(self, player: Player) -> Bool {
+  player.name == unicode.trim(@name)
+    and every hole, score in @scores { score is :blank or player.scores.get(hole) == score }
+    and every hole, score in player.scores { score is :blank or @scores.get(hole) == score }
+}
+
+spec fn Row.has_scores(self) -> Bool {
+  any score in @scores { score is not :blank }
+}
+
 fn Row.to_player(self, hole_count: Size) -> Player? {
+  claim if succeeds {
+    if result is some(player) { @is_kept_by(player) } else { not @has_scores() }
+  }
+
   (name, number) = (unicode.trim(@name), unicode.trim(@handicap))
   if name.is_empty() and number.is_empty() {
     if @scores.all(score => score is :blank) { return none }
@@ -70,6 +89,11 @@ fn Row.to_player(self, hole_count: Size) -> Player? {
 
 // Returns the form for correcting a card.
 pub fn Form.of(card: Card) -> Form {
+  claim card.players.size <= result.rows.size
+  claim every at, player in card.players {
+    result.rows[at].name == player.name and result.rows[at].scores == player.scores
+  }
+
   var rows = card.players.map(player => Row {
     name: player.name,
     handicap: handicap_text(player.handicap),
@@ -81,6 +105,13 @@ pub fn Form.of(card: Card) -> Form {
 }
 
 pub fn Form.to_card(self) -> Card {
+  // No correction loses a score, or moves it to another row or hole.
+  claim if succeeds {
+    every row in @rows {
+      not row.has_scores() or any player in result.players { row.is_kept_by(player) }
+    }
+  }
+
   ranks = parse_ranks(@ranks)
   players = @rows.filter_map(row => row.to_player(ranks.size))
   Card.new(ranks, players) catch invalid { fail Mistake { message: "{invalid}" } }

@@ -1,4 +1,7 @@
 // A Session runs the view with no terminal.
+import ./card { Card }
+import ./samples { Sketch, Stage }
+import ./score { Score }
 
 const up = "\x1b[A"
 const down = "\x1b[B"
@@ -63,6 +66,53 @@ test "a corrected handicap changes the contests" {
 
 test "Esc leaves the card as it was" {
   expect screen_after("{setup_keys}456{correct_ann}\x1b") == screen_after("{setup_keys}456")
+}
+
+// Lists the boxes that aren't blank, by their holes, for each player who has any.
+fn written_scores(card: Card) -> List<List<(Int, Score)>> {
+  card.players
+    .map(
+      golfer => List
+        .filled_by(golfer.scores.size, hole => (Int(hole), golfer.scores[hole]))
+        .filter(box => box.1 is not :blank)
+    )
+    .filter(boxes => not boxes.is_empty())
+}
+
+table FormEdit | keys: Str {
+  next_field   | "\r"
+  add_number   | " 999"
+  add_digit    | "7"
+  erase_one    | "\x7f"
+  erase_word   | "\x17"
+  erase_field  | "\x15"
+  erase_player | "\x15\t\x15\t"
+}
+
+type FormEdits = List<FormEdit> where it.size <= 8
+
+test "nothing that's typed in the form loses or moves a score" (
+  sketch: Sketch,
+  stage: Stage,
+  edits: FormEdits,
+) {
+  card = sketch.card(each(2, 3, 4), stage)
+  var app = App.new(card), session = ui.Session.new((80, 24))
+  for keys in ["e"] + edits.map(change => change.keys) + List.filled(10, "\r") {
+    session.send_keys(keys)
+    _ = session.render((edit provider) => with ui.View = edit provider {
+      show(edit app, CardFile.new())
+    })
+
+    scoring = app.scoring else panic("the card is gone")
+    expect written_scores(scoring.card) == written_scores(card)
+    if app.form is none { break }
+  }
+}
+
+test "the form takes a fourth player" {
+  expect screen_after("1\rAnn\r0\rBob\r0\rCy\r0\rDi\r+1\r\r{down}{down}{down}4")
+    .contains("Hole 1: Di gives back 1 stroke, so 4 counts as 5.")
 }
 
 test "no keys break either screen, at any size" (choices: List<u8>, columns: u8, rows: u8) {
