@@ -54,6 +54,13 @@ pub fn CardFile.holds(self, card: Card) -> Bool {
 
 // Sets `problem` if it fails. It won't save over scores that another run has put in the file.
 pub fn CardFile.save(edit self, path: Path, card: Card) {
+  // The card counts as saved only if the write succeeded, and otherwise there's a problem to show.
+  claim @holds(card) == (io.update returned _)
+  claim @holds(card) == (@problem is none)
+  claim every other: Card {
+    if @holds(other) { other == card }
+  }
+
   contents = to_json(card).into_bytes()
   @own_versions.push_unique(contents)
   io.update(path, wait: save_wait, found => {

@@ -61,6 +61,24 @@ test "a save that failed is made good by the next" {
   expect file.holds(finished_card()) and CardFile.open("round.json").card == finished_card()
 }
 
+test "a file that can't be read isn't taken for a new card" {
+  io.make_folders("round.json")
+  expect CardFile.open("round.json") fails io.Error { reason: :is_folder, .. }
+}
+
+test "a card that another run has changed back isn't saved over" {
+  var card = finished_card(), mine = CardFile.open("round.json")
+  mine.save("round.json", card)
+  card.write(0, 0, :picked_up)
+  mine.save("round.json", card)
+
+  var theirs = CardFile.open("round.json")
+  theirs.save("round.json", finished_card())
+  card.write(0, 1, :picked_up)
+  mine.save("round.json", card)
+  expect not mine.holds(card) and CardFile.open("round.json").card == finished_card()
+}
+
 test "whatever the disk does, the file holds a whole card and can be saved again" {
   var file = CardFile.open("round.json"), card = finished_card()
   file.save("round.json", card)

@@ -23,6 +23,9 @@ const time_to_stop = 5s
 // How soon a change is saved, and how often a save that failed is tried again.
 const save_interval = 200ms
 
+// Only `save` writes, so nothing gets around its check for another run's changes.
+claim never uses files except [files.read, CardFile.save]
+
 type State { app: App, file: CardFile }
 
 fn State.unsaved_card(self) -> Card? {

@@ -4,6 +4,7 @@ import server/scenarios {
   HostProcess, becomes_true, power_loss, read_file, run_command, set_disk_fault, start_command,
   write_file,
 }
+import ./samples { player }
 
 const setup_keys = "2 1\rAnn\r1\rBob\r0\r\r\r"
 
@@ -23,6 +24,11 @@ fn open_round() -> HostProcess { start_command("round.json", has_terminal: true)
 
 fn file_has(text: Str) -> Bool {
   read_file("round.json") is some(saved) and saved.contains(text)
+}
+
+// Returns the file for the card that `setup_keys` sets up, with these scores.
+fn saved_round(ann: Str, bob: Str) -> Text {
+  card_file.to_json(Card.new([2, 1], [player("Ann", 1, ann), player("Bob", 0, bob)]))
 }
 
 test "a finished card is saved with its results, and survives a power cut" with scenarios {
@@ -58,6 +64,41 @@ test "the last score is saved however the program is stopped" with scenarios {
     again = open_round()
     press(again, "", "Hole 1: Bob")
     expect screen(again).contains("7 thru 1")
+  })
+}
+
+test "a score that's typed just before quitting is saved" with scenarios {
+  scenarios.run(main, autostart: false, () => {
+    app = open_round()
+    press(app, "{setup_keys}4x54", "Finished, and saved")
+
+    // The keys arrive together, so the program ends before its timer can save them. The last way
+    // out is Ctrl-Q in the form, whose third hole isn't submitted.
+    (keys, exit_code) = each(("q", 0), ("\x03", 130), ("e 3\x11", 0))
+    app.type_text("7{keys}")
+    expect app.wait_for_exit(1s) == exit_code
+    power_loss()
+    expect read_file("round.json") == saved_round("4 5", "X 7")
+  })
+}
+
+test "a crash or a failing disk leaves the old card or the new one" with scenarios {
+  scenarios.run(main, autostart: false, () => {
+    (before, after) = (saved_round("4 5", "X _"), saved_round("4 5", "X 7"))
+    first = open_round()
+    first.type_text("{setup_keys}4x5q")
+    expect first.wait_for_exit(1s) == 0
+
+    var exit_code: Int? = none
+    simulate(() => {
+      app = open_round()
+      app.type_text("7q")
+      exit_code = app.wait_for_exit(60s)
+    })
+
+    power_loss()
+    saved = read_file("round.json")
+    expect saved == after or (saved == before and exit_code != 0)
   })
 }
 
