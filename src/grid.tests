@@ -1,5 +1,6 @@
 import extra/term_ui as ui
-import ./samples { finished_card, player }
+import ./model
+import ./samples { Sketch, Stage, finished_card, player }
 
 fn drawn(scoring: Scoring, columns: Int) -> Frame {
   var frame = Frame.new((columns, height(scoring.card)))
@@ -45,4 +46,54 @@ test "a narrow grid turns to the page with the selected box" {
 
   scoring.move_by(0, 3)
   expect lines(drawn(scoring, 33))[0] == "Hole      ‹  4  Gross   Net"
+}
+
+fn words(line: Str) -> List<Text> { line.words().map(word => "{word}") }
+
+test "each row of the grid has the model's figures" (sketch: Sketch, stage: Stage) {
+  card = sketch.card(each(2, 3, 4), stage)
+
+  // This is wide enough for every hole, even when long ranks widen the columns.
+  rows = lines(drawn(Scoring.new(card), 30 + 8 * card.ranks.size)).map(line => words(line))
+  totals = model.totals(card)
+  for at, golfer in card.players {
+    boxes: List<Text> = golfer.scores.map(score => match score {
+      :blank => "_"
+      :picked_up => "X"
+      :holed(gross) => "{gross}"
+    })
+
+    sums: List<Text> = match totals[at] {
+      none => ["inc.", "inc."]
+      some(total) if total.holes == 0 => []
+      some(total) => ["{total.gross}", "{total.net}"]
+    }
+
+    expect rows[2 + 2 * at] == [golfer.name] + boxes + sums
+  }
+
+  expect rows[rows.size - 1][1..] == model.skins(card).prizes
+    .map(prize => if prize.winner is none { ">" } else { "{prize.points}" })
+}
+
+test "each hole shows the model's strokes, and underlines its winner" (
+  sketch: Sketch,
+  stage: Stage,
+) {
+  card = sketch.card(each(2, 3, 4), stage)
+  prizes = model.skins(card).prizes
+  for hole in 0..card.ranks.size {
+    cells = hole_column(Scoring.new(card), card.rounds(), card.skins(), hole)
+    for at, golfer in card.players {
+      expect cells[2 + 2 * at].style.underline
+        == (prizes.get(hole) is some(prize) and prize.winner == at)
+      expect cells[3 + 2 * at].text == match model.strokes(golfer, card.ranks)[hole] {
+        0 => ""
+        1 => "•"
+        2 => "••"
+        count if count < 0 => "+{-count}"
+        count => "{count}•"
+      }
+    }
+  }
 }

@@ -115,6 +115,16 @@ test "the form takes a fourth player" {
     .contains("Hole 1: Di gives back 1 stroke, so 4 counts as 5.")
 }
 
+test "18 holes, four players and all six matches fit on 80 by 24" {
+  ranks = List.filled_by(18, at => "{at + 1}").join(" ")
+  screen = screen_after("{ranks}\rAnn\r0\rBob\r9\rCy\r18\rDi\r36\r\r{"4567".repeat(18)}")
+  for text in ["17 18  Gross   Net", "126    90", "Cy tied Di", "q quit"] {
+    expect screen.contains(text)
+  }
+
+  expect not screen.contains("…")
+}
+
 test "no keys break either screen, at any size" (choices: List<u8>, columns: u8, rows: u8) {
   keys = [
     "1",
