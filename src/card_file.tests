@@ -61,6 +61,25 @@ test "a save that failed is made good by the next" {
   expect file.holds(finished_card()) and CardFile.open("round.json").card == finished_card()
 }
 
+test "after a failed save, even the card from before has to be saved again" {
+  var file = CardFile.open("round.json"), changed = finished_card()
+  file.save("round.json", finished_card())
+  changed.write(0, 0, :picked_up)
+  Fs.free_bytes = 0
+  file.save("round.json", changed)
+  expect not file.holds(finished_card())
+}
+
+test "results that no longer follow from the scores are saved again" {
+  io.save("round.json", to_json(finished_card()).replace(`"holed": 3`, `"holed": 9`))
+  var file = CardFile.open("round.json")
+  card = file.card else panic("it wasn't read")
+  expect not file.holds(card)
+
+  file.save("round.json", card)
+  expect json.decode<Saved>(io.read("round.json")).results == model.results(card)
+}
+
 test "a file that can't be read isn't taken for a new card" {
   io.make_folders("round.json")
   expect CardFile.open("round.json") fails io.Error { reason: :is_folder, .. }

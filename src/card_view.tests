@@ -1,4 +1,5 @@
 // These tests send the bytes that a terminal sends, so they cover the way to `press` too.
+import system { FakeDisk }
 import ./card { Card, Player }
 import ./samples { Sketch, Stage, player, scores }
 import ./score { Gross, Score }
@@ -50,6 +51,18 @@ test "on a blank box, Backspace erases the score before and Delete doesn't" {
 test "a hole in one doesn't start the next hole's score" {
   expect scores_after([:one, :right, :four]) == [scores("1 4"), scores("_ _")]
   expect scores_after([:four, :one, :enter, :four]) == [scores("4 4"), scores("1 _")]
+}
+
+test "the title says that the card is finished only once it's been saved that way"
+    with Fs, Disk, FileInfo, FileControl = FakeDisk.new() {
+  (is_finished, is_saved) = (each(false, true), each(false, true))
+  card =
+    Card.new([1], [player("Ann", 0, "4"), player("Bob", 0, if is_finished { "5" } else { "_" })])
+  var scoring = Scoring.new(card), file = CardFile.new(), session = ui.Session.new((80, 24))
+  if is_saved { file.save("round.json", card) }
+  frame =
+    session.render((edit provider) => with ui.View = edit provider { show(edit scoring, file) })
+  expect frame.text().contains("Finished, and saved") == (is_finished and is_saved)
 }
 
 // A plain model of README.md's table of keys. Its boxes are in the order that they're typed.

@@ -82,6 +82,13 @@ test "a score that's typed just before quitting is saved" with scenarios {
   })
 }
 
+test "a score is saved while the form is open" with scenarios {
+  scenarios.run(main, autostart: false, () => {
+    press(open_round(), "{setup_keys}7e", "Course")
+    expect becomes_true(1s, () => read_file("round.json") == saved_round("7 _", "_ _"))
+  })
+}
+
 test "a crash or a failing disk leaves the old card or the new one" with scenarios {
   scenarios.run(main, autostart: false, () => {
     (before, after) = (saved_round("4 5", "X _"), saved_round("4 5", "X 7"))

@@ -1,4 +1,4 @@
-import ./samples { finished_card, player }
+import ./samples { Sketch, Stage, finished_card, player }
 
 fn form(ranks: Str, rows: [(Str, Str)]) -> Form {
   Form { ranks, rows: rows.map(((name, handicap)) => Row { name, handicap }) }
@@ -36,6 +36,11 @@ expect parse_handicap("-2") == -2
 
 test "a handicap reads back as it's shown" (handicap: Handicap) {
   expect parse_handicap(handicap_text(handicap)) == handicap
+}
+
+test "a form that's submitted as it was opened changes nothing" (sketch: Sketch, stage: Stage) {
+  card = sketch.card(each(2, 3, 4), stage)
+  expect Form.of(card).to_card() == card
 }
 
 test "correcting a card keeps its scores" {

@@ -28,6 +28,12 @@ test "a form with a mistake stays open, and says what it is" {
   expect screen.contains("Two holes have rank 1.") and screen.contains("Bob")
 }
 
+test "a mistake that was mended is gone when the form is opened again" {
+  screen = screen_after("1 1\rAnn\r0\rBob\r0\r\r\r\t\x7f2\r\r\r\r\r\r\re")
+  expect screen.contains("cancel")
+  expect not screen.contains("Two holes")
+}
+
 test "the form leads to a card with the strokes in place" {
   screen = screen_after(setup_keys)
   expect screen.contains(" hcp 5       •  • ••  •")
