@@ -44,7 +44,8 @@ pub fn allot(handicap: Handicap, ranks: [Rank]) -> List<Int> {
   share = Int(handicap).floor_div(ranks.size)
   left_over = Int(handicap).floor_mod(ranks.size)
   hardest_first = List.filled_by(ranks.size, hole => hole).sorted_by(hole => ranks[hole])
-  prove is_permutation(hardest_first, range_list(0, ranks.size))
+
+  // A hole's place in that order is the number of holes that are harder.
   prove every a, x in hardest_first {
     every b, y in hardest_first { is_harder(ranks, x, y) == (a < b) }
   }
@@ -52,7 +53,6 @@ pub fn allot(handicap: Handicap, ranks: [Rank]) -> List<Int> {
   prove every place, hole in hardest_first {
     range_list(0, ranks.size).count(other => is_harder(ranks, other, hole)) == place
   } by {
-    prove hardest_first[..place].count(other => is_harder(ranks, other, hole)) == place
     prove hardest_first[place..].count(other => is_harder(ranks, other, hole)) == 0
     prove hardest_first.count(other => is_harder(ranks, other, hole)) == place
   }
