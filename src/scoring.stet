@@ -40,7 +40,11 @@ pub fn Scoring.new(take card: Card) -> Scoring {
   Scoring { card }
 }
 
-pub fn Scoring.score(self) -> Score { @card.players[@player].scores[@hole] }
+pub fn Scoring.score(self) -> Score {
+  claim @score_in_box_of(self) == result
+
+  @card.players[@player].scores[@hole]
+}
 
 // Stops at the edges of the card.
 pub fn Scoring.move_by(edit self, players: Int, holes: Int) {
