@@ -18,7 +18,8 @@
 3. Only the one best adjusted score wins a hole's points. After a tie they carry forward, and no
    point is lost or made up.
 4. If I pick up, I lose that hole and my stroke total is incomplete, so it can't win.
-5. Typing in one box never changes another.
+5. Typing in one box never changes another, except that Backspace on a blank box erases the one
+   before.
 6. The scores that I typed aren't lost, and a finished card is saved with every contest's result.
 
 ## Other rules
@@ -26,6 +27,8 @@
   the ranks printed for eighteen.
 - A handicap is a whole number. `+2` and `-2` both mean a plus handicap, which gives strokes back on
   the easiest holes.
+- A 1 waits for its second digit until the next move or change of score, even a move that stops at
+  the card's edge.
 - Players' names must differ by more than their case.
 - A match counts the holes that both players have finished, in the card's order. A skipped hole is
   still left to play. Skins wait at the first hole that anyone hasn't finished.

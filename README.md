@@ -31,20 +31,41 @@ the points won on each hole, or `>` if they carried, and the winning score is un
 won `3 & 2` ended three holes up with two to play.
 
 ## What's proved
-- A player's strokes add up to their handicap, whatever its size. A harder hole never gets fewer
-  than an easier one, and no two holes differ by more than one.
-- The lower adjusted score wins a hole, and picking up loses to any score.
-- Given how its holes went, a match ends on the first hole where the lead exceeds the holes left,
-  later holes don't count, and the loser couldn't have caught up.
-- A hole's points go to the player who beats all the others, and otherwise carry forward. The points
-  won and carried add up to the holes settled.
-- A stroke total is incomplete exactly when the player has picked up. Otherwise it's the strokes
-  taken, less the handicap strokes on those holes. The lowest complete totals, and only those, take
-  first place.
-- Writing a score in one box changes no other box.
+These hold for any card, finished or not. They're about what a call returns, and don't rule out a
+panic.
+- **Strokes.** A player's strokes add up to their handicap, whatever its size. Every hole gets an
+  equal share, and the rest go to the hardest. No two holes on a card have the same rank.
+- **Holes.** The lower adjusted score wins a hole, and picking up loses to any score.
+- **Matches.** Every pair has one match, scored from those two players' scores and strokes in the
+  card's order. It ends on the first hole where the lead exceeds the holes left, later holes don't
+  count, and the loser couldn't have caught up. A finished card leaves no match open.
+- **Skins.** A hole's points go to the player who beats all the others, and otherwise carry forward.
+  The points won and carried add up to the holes settled, which on a finished card is all of them.
+- **Stroke play.** A total is incomplete exactly when that player has picked up, and then has no
+  place. Otherwise it's their strokes taken, less their handicap strokes on those holes. Once the
+  card is finished, a lower total has a better place, and equal totals share one.
+- **Results.** The results that are handed to the screen and the file have each player's own total,
+  place and points beside their name, and each match's leader, margin and state.
+- **Keys.** On the card, a key can change only the selected box, except that Backspace on a blank box
+  erases the one before. A digit or `x` writes what was typed, only Backspace and Delete erase, and
+  moving changes no score. A 1 never joins a digit that's typed after a move.
+- **Corrections.** The form opens with each player's scores in their row. A card that's made from the
+  form has every one of those scores, on the same hole and under that row's name.
+- **Saving.** After a save, the card counts as saved exactly when the write succeeded, and otherwise
+  there's a problem to show. No other code writes a file.
 
 ## What's only tested
-Passing the right players' scores to each contest is tested against a plain model of the spec. The
-places below first, the names and wording in the results, the form, the keys and the screen are
-tested by examples. Saving is tested on a simulated machine, with a failing disk, a power cut and two
-runs on one file. The ranks, names and scores in a file are checked when it's read.
+The proofs stop at the terminal and at the file's contents.
+- Drawing the figures, writing them as JSON and the order of the results' rows are tested against a
+  plain model of the spec, in src/model.tests. It's given generated cards that are finished, under
+  way or have gaps, and it checks the proved contests too.
+- Reading keys from the terminal, where the selection goes, and `+` and `-` are tested against a
+  plain model of the table above.
+- That the form's fields leave the scores alone is tested with generated edits. Reading its ranks,
+  names and handicaps, and the layout of both screens, are tested mostly by examples.
+- When the card is saved, and that another run's scores aren't saved over, are tested on a simulated
+  machine, with a failing disk, crashes, power cuts and two runs on one file.
+
+## What's checked as it runs
+The form and a file that's read are both refused unless the ranks, names and scores make a valid
+card. That names are present and differ is checked there, and isn't proved.
