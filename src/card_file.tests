@@ -1,10 +1,17 @@
 import system { FakeDisk }
 import ./card { Invalid }
-import ./score { Score }
+import ./score { Gross, Score }
 import ./model
 import ./samples { Sketch, Stage, finished_card, player }
 
 with Fs, Disk, FileInfo, FileControl = FakeDisk.new()
+
+// Returns a card whose first box has this score.
+fn card_with(gross: Gross) -> Card {
+  var card = finished_card()
+  card.write(0, 0, :holed(gross))
+  card
+}
 
 test "a finished card is saved with every contest's result" {
   card = Card.new([2, 1], [player("Ann", 1, "4 5"), player("Bob", 0, "X 4")])
@@ -96,6 +103,17 @@ test "a card that another run has changed back isn't saved over" {
   card.write(0, 1, :picked_up)
   mine.save("round.json", card)
   expect not mine.holds(card) and CardFile.open("round.json").card == finished_card()
+}
+
+test "another run's card isn't saved over for matching one that was refused" {
+  var mine = CardFile.open("round.json"), theirs = CardFile.open("round.json")
+  theirs.save("round.json", card_with(6))
+  mine.save("round.json", card_with(4))
+  mine.save("round.json", card_with(5))
+
+  theirs.save("round.json", card_with(4))
+  mine.save("round.json", card_with(5))
+  expect not mine.holds(card_with(5)) and CardFile.open("round.json").card == card_with(4)
 }
 
 test "whatever the disk does, the file holds a whole card and can be saved again" {
