@@ -116,6 +116,33 @@ test "another run's card isn't saved over for matching one that was refused" {
   expect not mine.holds(card_with(5)) and CardFile.open("round.json").card == card_with(4)
 }
 
+// There are few scores, so that two runs often have the same card.
+type CommonScore = i32 where 4 <= it <= 6
+
+type Turn = save(CommonScore) | reopen
+
+type Turns = List<(Bool, Turn)> where it.size <= 30
+
+test "a run saves exactly when the file has nothing that it hasn't seen" (turns: Turns) {
+  var runs = List.filled(2, CardFile.open("round.json"))
+  var on_disk: Card? = none, last_seen: List<Card?> = [none, none]
+  for (is_second, turn) in turns {
+    run = Int(is_second)
+    match turn {
+      :reopen => (runs[run], last_seen[run]) = (CardFile.open("round.json"), on_disk)
+      :save(gross) => {
+        card = card_with(gross)
+        is_safe = on_disk == last_seen[run] or on_disk == card
+        runs[run].save("round.json", card)
+        expect runs[run].holds(card) == is_safe
+        if is_safe { (on_disk, last_seen[run]) = (card, card) }
+      }
+    }
+
+    expect CardFile.open("round.json").card == on_disk
+  }
+}
+
 test "whatever the disk does, the file holds a whole card and can be saved again" {
   var file = CardFile.open("round.json"), card = finished_card()
   file.save("round.json", card)
