@@ -31,9 +31,10 @@ pub type CardFile {
   pub readonly problem: Text? = none,
   // The file was edited by hand, so its results may not follow from its scores.
   is_edited: Bool = false,
-  // What the file may hold if nobody else has changed it. There can be several, since a save that
-  // fails may still have replaced the file.
-  own_versions: List<List<u8>> = [],
+  // The contents that this run last read or wrote.
+  last_seen: List<u8>? = none,
+  // What a save was writing when it failed, since it may still have replaced the file.
+  in_doubt: List<u8>? = none,
 }
 
 data ChangedElsewhere {}
@@ -44,7 +45,7 @@ pub fn CardFile.new() -> CardFile { CardFile {} }
 pub fn CardFile.open(path: Path) -> CardFile {
   contents = io.read(path) catch io.Error { reason: :missing, .. } { return CardFile.new() }
   card = from_json(contents)
-  CardFile { card, is_edited: to_json(card).bytes != contents, own_versions: [contents] }
+  CardFile { card, is_edited: to_json(card).bytes != contents, last_seen: contents }
 }
 
 // After a failed save the file's contents aren't known, even if the card has been changed back.
@@ -62,12 +63,14 @@ pub fn CardFile.save(edit self, path: Path, card: Card) {
   }
 
   contents = to_json(card).into_bytes()
-  @own_versions.push_unique(contents)
   io.update(path, wait: save_wait, found => {
-    if found is some(current) and not @own_versions.any(version => version == current) {
-      fail ChangedElsewhere {}
+    if found is some(current) {
+      attempted = @in_doubt.take()
+      if current == contents or attempted == current { @last_seen = current }
+      if @last_seen != current { fail ChangedElsewhere {} }
     }
 
+    @in_doubt = contents
     copy contents
   }) catch e {
     @problem = match e {
@@ -78,5 +81,5 @@ pub fn CardFile.save(edit self, path: Path, card: Card) {
     return
   }
 
-  self = CardFile { card, own_versions: [contents] }
+  self = CardFile { card, last_seen: contents }
 }

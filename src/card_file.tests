@@ -116,6 +116,19 @@ test "another run's card isn't saved over for matching one that was refused" {
   expect not mine.holds(card_with(5)) and CardFile.open("round.json").card == card_with(4)
 }
 
+test "another run's card isn't saved over for matching one that found no room" {
+  var mine = CardFile.open("round.json"), theirs = CardFile.open("round.json")
+  Fs.free_bytes = 0
+  mine.save("round.json", card_with(4))
+  Fs.free_bytes = 1 << 20
+  theirs.save("round.json", card_with(6))
+  mine.save("round.json", card_with(5))
+
+  theirs.save("round.json", card_with(4))
+  mine.save("round.json", card_with(5))
+  expect not mine.holds(card_with(5)) and CardFile.open("round.json").card == card_with(4)
+}
+
 // There are few scores, so that two runs often have the same card.
 type CommonScore = i32 where 4 <= it <= 6
 
