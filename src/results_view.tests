@@ -37,6 +37,16 @@ test "long names leave room for each other and for the result" {
   expect rows[1].contains("│Bartholomew Feathers… tied Cy halved│")
 }
 
+test "a match between two Michaels shows which of them leads" {
+  (ahead, behind) = ("4 _", "5 _")
+  first_leads =
+    Card.new([1, 2], [player("Michael Boyd", 0, ahead), player("Michael Shaw", 0, behind)])
+  second_leads =
+    Card.new([1, 2], [player("Michael Boyd", 0, behind), player("Michael Shaw", 0, ahead)])
+  expect panel_lines(drawn(first_leads).join("\n"), 1)
+    != panel_lines(drawn(second_leads).join("\n"), 1)
+}
+
 // Returns the lines of the first, second or third panel, with single spaces.
 fn panel_lines(screen: Str, panel: Size) -> List<Text> {
   screen.lines()
