@@ -1,6 +1,7 @@
 // A Session runs the view with no terminal.
 import ./card { Card }
-import ./samples { Sketch, Stage }
+import ./handicap { Rank }
+import ./samples { Sketch, Stage, player }
 import ./score { Score }
 
 const up = "\x1b[A"
@@ -129,6 +130,77 @@ test "18 holes, four players and all six matches fit on 80 by 24" {
   }
 
   expect not screen.contains("…")
+}
+
+// These share their beginnings, their initials or both.
+table AlikeName   | text: Str {
+  ann             | "Ann"
+  initials_only   | "C.L."
+  michael         | "Michael"
+  michael_b       | "Michael B"
+  michael_s       | "michael s"
+  christopher     | "Christopher"
+  christopher_lee | "Christopher Lee"
+  christopher_ray | "Christopher Ray"
+  senior          | "Christopher Leeming Sr"
+  junior          | "Christopher Leeming Snr"
+  many_words      | "Christopher J R R de la Cruz"
+  wide_first      | "山田山田山田山田一郎"
+  wide_second     | "山田山田山田山田二郎"
+}
+
+// Returns a text's words, without this many at each end.
+fn inner_words(text: Str, leading: Size, trailing: Size) -> Text {
+  words = text.words().list()
+  words[leading..words.size - trailing].join(" ")
+}
+
+// Returns each label that's drawn for a player, with that player's row. The card has 18 holes, and
+// on those that have been played, every player has beaten the ones below.
+fn drawn_labels(card: Card) -> List<(Text, Int)> {
+  var app = App.new(card), session = ui.Session.new((80, 24)), labels = List<(Text, Int)>()
+  screen = session
+    .render((edit provider) => with ui.View = edit provider { show(edit app, CardFile.new()) })
+    .text()
+  cells = screen.lines().map(line => line.split_text("│").list())
+  (count, is_finished) = (card.players.size, card.is_finished())
+  contests = cells[2 * count + 6..]
+  var game = 0
+  for row in 0..count {
+    labels.push((inner_words(cells[3 + 2 * row][1], 0, 20), row))
+    labels.push((inner_words(contests[row][1], Int(is_finished), 3 - Int(is_finished)), row))
+    labels.push((inner_words(contests[row][5], 0, 1), row))
+    for below in row + 1..count {
+      (leader, rest) = contests[game][3].cut_text(if is_finished { " beat " } else { " leads " })
+      labels.push((inner_words(leader, 0, 0), row))
+      labels.push((inner_words(rest else panic("no match"), 0, 4 - Int(is_finished)), below))
+      game += 1
+    }
+  }
+
+  labels
+}
+
+test "nothing that stands for one player could be taken for another" (drawn: [AlikeName; 4]) {
+  var names = List<Text>()
+  for name in drawn { names.push_unique(name.text) }
+  if names.size == 1 { names.push("Bob") }
+  played = each(1, 18)
+  players = List.filled_by(names.size, row => {
+    player(names[row], 0, "{3 + row} ".repeat(played) + "_ ".repeat(18 - played))
+  })
+
+  labels = drawn_labels(Card.new(List.filled_by(18, at => Rank(at + 1)), players))
+  for (label, row) in labels {
+    expect not label.is_empty()
+    expect labels.all(((other, other_row)) => other != label or other_row == row)
+    for other_row, name in names {
+      could_be_theirs = label == name
+        or (label.strip_suffix("…") is some(start)
+          and name.lower_ascii().starts_with(start.lower_ascii()))
+      expect other_row == row or not could_be_theirs
+    }
+  }
 }
 
 test "no keys break either screen, at any size" (choices: List<u8>, columns: u8, rows: u8) {
