@@ -30,6 +30,9 @@ Under a score, `•` is a handicap stroke, `3•` is three, and `+1` is one give
 the points won on each hole, or `>` if they carried, and the winning score is underlined. A match
 won `3 & 2` ended three holes up with two to play.
 
+A name that doesn't fit is cut. If it could then be taken for another player's, it's shown as
+initials, or failing that with the player's row on the card, as in `#2 Mich…`.
+
 ## What's proved
 These hold for any card, finished or not. They're about what a call returns, and don't rule out a
 panic.

@@ -2,6 +2,7 @@
 // a row of handicap strokes beneath it.
 import extra/tui { Frame, Style, display_width }
 import ./card { Card }
+import ./names
 import ./score { Entry, Score }
 import ./scoring { Scoring }
 import ./setup { handicap_text }
@@ -26,7 +27,8 @@ pub fn height(card: Card) -> Int { 2 * card.players.size + 3 }
 fn name_column(scoring: Scoring) -> Column {
   var cells: Column = [Cell { text: "Hole", style: strong }, Cell { text: "Rank", style: muted }]
   for at, player in scoring.card.players {
-    cells.push(Cell { text: player.name, style: Style { bold: at == scoring.player } })
+    name = names.fit(scoring.card, player.name, name_width)
+    cells.push(Cell { text: name, style: Style { bold: at == scoring.player } })
     cells.push(Cell { text: " hcp {handicap_text(player.handicap)}", style: muted })
   }
 
