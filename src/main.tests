@@ -123,6 +123,25 @@ test "scoring goes on while the disk is full, and is saved once there's room" wi
   })
 }
 
+test "a save that fails is shown on a terminal that only just fits the card" with scenarios {
+  scenarios.run(main, autostart: false, () => {
+    app = open_round()
+    press(app, setup_keys, "Gross")
+    app.resize(80, 10)
+    set_disk_fault(:full)
+    press(app, "4", "Not saved")
+  })
+}
+
+test "a save that fails is shown while the form is open" with scenarios {
+  scenarios.run(main, autostart: false, () => {
+    app = open_round()
+    set_disk_fault(:full)
+    press(app, "{setup_keys}4e", "Course")
+    press(app, "", "Not saved")
+  })
+}
+
 test "of two runs on one file, the second to save is told, and prints its card" with scenarios {
   scenarios.run(main, autostart: false, () => {
     (first, second) = (open_round(), open_round())
