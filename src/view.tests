@@ -1,8 +1,11 @@
 // A Session runs the view with no terminal.
+import system { FakeDisk }
 import ./card { Card }
 import ./handicap { Rank }
 import ./samples { Sketch, Stage, player }
 import ./score { Score }
+
+with Fs, Disk, FileInfo, FileControl = FakeDisk.new()
 
 const up = "\x1b[A"
 const down = "\x1b[B"
@@ -130,6 +133,30 @@ test "18 holes, four players and all six matches fit on 80 by 24" {
   }
 
   expect not screen.contains("…")
+}
+
+// Returns the screen after these keys are typed on the largest usual card, which a full disk has
+// kept from being saved at this path.
+fn screen_when_unsaved(path: Path, keys: Str, rows: Int) -> Text {
+  players = ["Ann", "Bob", "Cy", "Di"].map(name => player(name, 0, "_ ".repeat(18)))
+  card = Card.new(List.filled_by(18, at => Rank(at + 1)), players)
+  var app = App.new(card), file = CardFile.new(), session = ui.Session.new((80, rows))
+  Fs.free_bytes = 0
+  file.save(path, card)
+  session.send_keys(keys)
+  session.render((edit provider) => with ui.View = edit provider { show(edit app, file) }).text()
+}
+
+const long_name = "the-saturday-round-of-the-club-championship-for-seniors-and-their-guests.json"
+
+test "both screens say why a save failed, at any height" {
+  screen = screen_when_unsaved("./{each("round.json", long_name)}", each("", "e"), each(1..=24))
+  expect screen.contains("Not saved") and screen.contains("the disk is full")
+}
+
+test "saying that a save failed hides no match at 80 by 24" {
+  screen = screen_when_unsaved("./{each("round.json", long_name)}", "", 24)
+  expect screen.count("level, 18 left") == 6 and screen.contains("q quit")
 }
 
 // These share their beginnings, their initials or both.
