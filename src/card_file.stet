@@ -74,7 +74,8 @@ pub fn CardFile.save(edit self, path: Path, card: Card) {
     copy contents
   }) catch e {
     @problem = match e {
-      io.Error(reason) => "{reason.unquoted()}"
+      // The reason comes first, since the screen may cut a long path.
+      io.Error(error) => "{error.reason} ({error.path})"
       ChangedElsewhere(_) => "something else has changed the file"
     }
 

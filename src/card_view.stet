@@ -17,7 +17,6 @@ pub fn show(edit scoring: Scoring, file: CardFile) {
   })
 
   results_view.show(scoring.card)
-  if file.problem is some(problem) { ui.text("Not saved: {problem}", style: ui.theme().error) }
   ui.label(selected_box(scoring))
   ui.label(
     "1-9 score  x pick up  +/- adjust  arrows move  Bksp erase  e setup  q quit",

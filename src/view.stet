@@ -6,6 +6,8 @@ import ./card_view
 import ./setup_view
 
 pub fn show(edit app: App, file: CardFile) {
+  // This comes first and takes one row, since a short terminal loses what's at the bottom.
+  if file.problem is some(problem) { ui.label("Not saved: {problem}", style: ui.theme().error) }
   if edit app.form is some(form) {
     if setup_view.show(edit form, app.mistake) { app.submit_form() }
     if app.scoring is not none and ui.is_pressed(:escape, help: "cancel") { app.cancel_form() }
