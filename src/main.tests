@@ -177,6 +177,28 @@ test "a card that was finished by hand gets its results" with scenarios {
   })
 }
 
+// Types a score on a card that has this name and can't be saved, and quits. Returns what's printed
+// once the terminal has left the full screen.
+fn printed_for(name: Str) -> Text {
+  write_file(
+    "round.json",
+    card_file.to_json(Card.new([1], [player(name, 0, "_"), player("Bob", 0, "_")])),
+  )
+  app = open_round()
+  press(app, "", "Gross")
+  set_disk_fault(:full)
+  app.type_text("4q")
+  expect app.wait_for_exit(2s) == 1
+  output = app.terminal_output()
+  output.cut_text("\x1b[?1049l").1 else panic("it stayed on the full screen")
+}
+
+test "a name can't clear the terminal when the card is printed" with scenarios {
+  scenarios.run(main, autostart: false, () => {
+    expect not printed_for("Ann\u{9b}2J").contains("\u{9b}")
+  })
+}
+
 test "a file that isn't a card is left alone" with scenarios {
   scenarios.run(main, autostart: false, () => {
     contents = each("shopping list", `{"ranks":[],"players":[]}`)
