@@ -4,6 +4,7 @@
 // and if FILE is already there, the round carries on from it.
 import cli
 import io
+import printf
 import screen_io { ScreenIo }
 import terminal
 import extra/term_ui as ui
@@ -66,6 +67,6 @@ fn main() -> u8 {
   card = state.unsaved_card() else return exit_code
   state.file.save(path, card)
   problem = state.file.problem else return exit_code
-  Console.print(card_file.to_json(card))
+  for line in card_file.to_json(card).lines() { Console.print(printf.replace_control_chars(line)) }
   io.report(1, "scorecard: the card is printed above, since it can't be saved: {problem}")
 }

@@ -195,7 +195,8 @@ fn printed_for(name: Str) -> Text {
 
 test "a name can't clear the terminal when the card is printed" with scenarios {
   scenarios.run(main, autostart: false, () => {
-    expect not printed_for("Ann\u{9b}2J").contains("\u{9b}")
+    printed = printed_for("Ann\u{9b}2J")
+    expect not printed.contains("\u{9b}") and printed.contains(`"holed": 4`)
   })
 }
 
