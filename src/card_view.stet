@@ -4,6 +4,7 @@ import extra/tui
 import ./card_file { CardFile }
 import ./grid
 import ./results_view
+import ./score { Gross }
 import ./scoring { Digit, Scoring }
 
 pub fn show(edit scoring: Scoring, file: CardFile) {
@@ -47,6 +48,11 @@ fn press(edit scoring: Scoring, key: tui.Key) -> Bool {
   claim if key is not :char(_) | :backspace | :delete { scoring.card == before.card }
   claim if not result { scoring == before }
 
+  // A stray letter does nothing at all.
+  claim if key is :char(char) and char is not '0'..='9' | 'x' | 'X' | '+' | '=' | '-' {
+    scoring == before
+  }
+
   // The box gets what was typed.
   claim if key is :char('x' | 'X') { scoring.score_in_box_of(before) == :picked_up }
   claim if key is :char(char) and char is '0'..='9' {
@@ -59,6 +65,26 @@ fn press(edit scoring: Scoring, key: tui.Key) -> Bool {
       scoring == before
     }
   }
+
+  // + and - change a score by one, where there's a score to change to, and leave it selected.
+  claim if key is :char(char) and char is '+' | '=' | '-' {
+    scoring.box() == before.box()
+      and if before.score() is :holed(gross)
+          and Gross.of(gross + if char == '-' { -1 } else { 1 }) is some(changed) {
+            scoring.score() == :holed(changed)
+          } else {
+            scoring == before
+          }
+  }
+
+  // A whole score leads to the next box, so the next one that's typed goes to the right player.
+  spec last_box = before.card.ranks.size * before.card.players.size - 1
+  claim if key is :enter | :tab | :char('2'..='9' | 'x' | 'X')
+      or (before.awaits_digit and key is :char('0' | '1')) {
+    scoring.box() == min(before.box() + 1, last_box)
+  }
+
+  claim if key is :char('1') and not before.awaits_digit { scoring.awaits_digit }
 
   // A 1 waits for a second digit only until the next move, even one that stops at the card's edge.
   claim if key is :enter | :tab | :up | :down | :left | :right | :home | :end {

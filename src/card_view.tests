@@ -2,7 +2,7 @@
 import system { FakeDisk }
 import ./card { Card, Player }
 import ./samples { Sketch, Stage, player, scores }
-import ./score { Gross, Score }
+import ./score { Score }
 
 table Keystroke | bytes: Str {
   zero          | "0"
