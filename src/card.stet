@@ -20,6 +20,12 @@ pub type Card { pub readonly ranks: List<Rank>, pub readonly players: List<Playe
   claim every a in 0..@ranks.size {
     every b in 0..a { @ranks[a] != @ranks[b] }
   }
+  // The results know a player only by name.
+  claim every a in 0..@players.size {
+    every b in 0..a {
+      unicode.name_key(@players[a].name) != unicode.name_key(@players[b].name)
+    }
+  }
 
 // Why a course and some players don't make a card.
 pub type Invalid =
@@ -43,8 +49,26 @@ pub Invalid is Shown {
   }
 }
 
+spec fn makes_a_card(ranks: [Rank], players: [Player]) -> Bool {
+  not ranks.is_empty()
+    and 2 <= players.size <= 4
+    and every a in 0..ranks.size {
+      every b in 0..a { ranks[a] != ranks[b] }
+    }
+    and every a, player in players {
+      player.scores.size == ranks.size
+        and not unicode.trim(player.name).is_empty()
+        and every b in 0..a {
+          unicode.name_key(player.name) != unicode.name_key(players[b].name)
+        }
+    }
+}
+
 pub fn Card.new(take ranks: List<Rank>, take players: List<Player>) -> Card {
   claim if succeeds { result.ranks == old ranks and result.players == old players }
+
+  // Nothing is refused without a reason.
+  claim succeeds == makes_a_card(old ranks, old players)
 
   if ranks.is_empty() { fail Invalid.no_holes }
   var seen_ranks = Set<Int>()
