@@ -82,6 +82,21 @@ test "a score that's typed just before quitting is saved" with scenarios {
   })
 }
 
+test "a score that's typed just before a signal is saved" with scenarios {
+  scenarios.run(main, autostart: false, () => {
+    app = open_round()
+    press(app, "{setup_keys}4x54", "Finished, and saved")
+
+    // This is long enough for the key to be read, and too short for the timer to save it.
+    app.type_text("7")
+    scenarios.wait(20ms)
+    expect read_file("round.json") == saved_round("4 5", "X 4")
+    app.signal(each(:hup, :term, :int))
+    expect app.wait_for_exit(1s) is not none
+    expect read_file("round.json") == saved_round("4 5", "X 7")
+  })
+}
+
 test "a score is saved while the form is open" with scenarios {
   scenarios.run(main, autostart: false, () => {
     press(open_round(), "{setup_keys}7e", "Course")
