@@ -230,6 +230,22 @@ test "nothing that stands for one player could be taken for another" (drawn: [Al
   }
 }
 
+test "the largest numbers that a file can hold don't overflow" {
+  (lowest, highest) = (i32.min_value(), i32.max_value())
+  card = Card.new(
+    [Rank(Int.max_value())],
+    [player("Ann", lowest, "{highest}"), player("Bob", highest, "1")],
+  )
+  var app = App.new(card), session = ui.Session.new((each(0, 80, 200), 24))
+  session.send_keys("+{down}-e{"\r".repeat(7)}")
+  _ = session.render((edit provider) => with ui.View = edit provider {
+    show(edit app, CardFile.new())
+  })
+
+  expect app.form is none and app.scoring?.card == card
+  expect card.totals().map(total => total?.net) == [4_294_967_295, -2_147_483_646]
+}
+
 test "no keys break either screen, at any size" (choices: List<u8>, columns: u8, rows: u8) {
   keys = [
     "1",
