@@ -9,12 +9,18 @@
   halved. If everyone picks up, the hole's points carry forward as after a tie.
 - **Who gets points that are still carried after the last hole?** Nobody. They're shown and saved as
   unclaimed.
+- **Should a skipped hole count in a match that has already ended?** The card doesn't record when a
+  score was typed, so it counts in its place on the card. The winner can't change, but the margin
+  can, as from `3 & 1` to `2 up`. A group that starts on the 10th avoids that by entering the ranks
+  in its own playing order. The alternative is to save the order of play.
+- **Should Backspace on a blank box erase the one before, even after the arrows led there?** It does,
+  and there's no undo. The alternative is to do so only straight after a score was typed.
 
 ## Rules that must always hold
 1. My strokes add up to my handicap, even when it's more than the number of holes, and I never get
    more on an easier hole than on a harder one.
 2. A match ends as soon as the lead is more than the holes left, and never while I could still catch
-   up. The holes after that don't change it.
+   up. The holes after that on the card don't change it.
 3. Only the one best adjusted score wins a hole's points. After a tie they carry forward, and no
    point is lost or made up.
 4. If I pick up, I lose that hole and my stroke total is incomplete, so it can't win.
@@ -40,6 +46,9 @@
   submitted.
 - A file that isn't a valid card is refused and left alone. A valid one that was edited by hand is
   saved again when it's opened, with its results worked out afresh.
-- If a save fails, the screen says so, scoring goes on and the save is tried again. A file that
-  something else has changed since it was opened isn't saved over. If the card still can't be saved
-  at the end, it's printed, and the exit code is 1.
+- A change is saved within a fifth of a second, and at the end. A kill or a power cut in that time
+  loses it.
+- If a save fails, the top row of either screen says so, scoring goes on and the save is tried again.
+  A file that something else has changed since it was opened isn't saved over, unless it holds the
+  very card that's being saved. If the card still can't be saved at the end, it's printed, with any
+  control characters in its names replaced. The exit code is then 1, unless a signal ended the run.

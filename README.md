@@ -36,8 +36,10 @@ initials, or failing that with the player's row on the card, as in `#2 Mich…`.
 ## What's proved
 These hold for any card, finished or not. They're about what a call returns, and don't rule out a
 panic.
+- **Cards.** A card is accepted exactly when it has holes of different ranks, and two to four
+  players, each with a name of their own and a box for every hole.
 - **Strokes.** A player's strokes add up to their handicap, whatever its size. Every hole gets an
-  equal share, and the rest go to the hardest. No two holes on a card have the same rank.
+  equal share, and the rest go to the hardest.
 - **Holes.** The lower adjusted score wins a hole, and picking up loses to any score.
 - **Matches.** Every pair has one match, scored from those two players' scores and strokes in the
   card's order. It ends on the first hole where the lead exceeds the holes left, later holes don't
@@ -50,8 +52,9 @@ panic.
 - **Results.** The results that are handed to the screen and the file have each player's own total,
   place and points beside their name, and each match's leader, margin and state.
 - **Keys.** On the card, a key can change only the selected box, except that Backspace on a blank box
-  erases the one before. A digit or `x` writes what was typed, only Backspace and Delete erase, and
-  moving changes no score. A 1 never joins a digit that's typed after a move.
+  erases the one before. A digit or `x` writes what was typed, `+` and `-` change a score by one,
+  only Backspace and Delete erase, and no other key changes a score. A whole score or Enter leads to
+  the next box. A 1 never joins a digit that's typed after a move.
 - **Corrections.** The form opens with each player's scores in their row. A card that's made from the
   form has every one of those scores, on the same hole and under that row's name.
 - **Saving.** After a save, the card counts as saved exactly when the write succeeded, and otherwise
@@ -62,13 +65,12 @@ The proofs stop at the terminal and at the file's contents.
 - Drawing the figures, writing them as JSON and the order of the results' rows are tested against a
   plain model of the spec, in src/model.tests. It's given generated cards that are finished, under
   way or have gaps, and it checks the proved contests too.
-- Reading keys from the terminal, where the selection goes, and `+` and `-` are tested against a
-  plain model of the table above.
+- That a shortened name can't be taken for another player's is tested at 80 columns, with names
+  that are alike.
+- Reading keys from the terminal, and where the arrows, Home and End go, are tested against a plain
+  model of the table above.
 - That the form's fields leave the scores alone is tested with generated edits. Reading its ranks,
   names and handicaps, and the layout of both screens, are tested mostly by examples.
-- When the card is saved, and that another run's scores aren't saved over, are tested on a simulated
-  machine, with a failing disk, crashes, power cuts and two runs on one file.
-
-## What's checked as it runs
-The form and a file that's read are both refused unless the ranks, names and scores make a valid
-card. That names are present and differ is checked there, and isn't proved.
+- When the card is saved, that a failed save is shown, and that another run's scores aren't saved
+  over, are tested on a simulated machine, with a failing disk, crashes, power cuts, signals and two
+  runs on one file.
