@@ -1,21 +1,5 @@
 # Notes
 
-## Open questions
-- **Do matches use full handicaps?** Many clubs give only the difference between the two, on the
-  hardest holes. The spec says that a player's strokes always add up to their handicap, so all three
-  contests use the same full allotment.
-- **Who plays whom?** The spec doesn't say, so every pair on the card has a match.
-- **What if both players in a match pick up?** Each "loses that hole", so neither wins it and it's
-  halved. If everyone picks up, the hole's points carry forward as after a tie.
-- **Who gets points that are still carried after the last hole?** Nobody. They're shown and saved as
-  unclaimed.
-- **Should a skipped hole count in a match that has already ended?** The card doesn't record when a
-  score was typed, so it counts in its place on the card. The winner can't change, but the margin
-  can, as from `3 & 1` to `2 up`. A group that starts on the 10th avoids that by entering the ranks
-  in its own playing order. The alternative is to save the order of play.
-- **Should Backspace on a blank box erase the one before, even after the arrows led there?** It does,
-  and there's no undo. The alternative is to do so only straight after a score was typed.
-
 ## Rules that must always hold
 1. My strokes add up to my handicap, even when it's more than the number of holes, and I never get
    more on an easier hole than on a harder one.
@@ -24,8 +8,8 @@
 3. Only the one best adjusted score wins a hole's points. After a tie they carry forward, and no
    point is lost or made up.
 4. If I pick up, I lose that hole and my stroke total is incomplete, so it can't win.
-5. Typing in one box never changes another, except that Backspace on a blank box erases the one
-   before.
+5. Typing in one box never changes another. Backspace erases only the score that I've just typed, or
+   else the selected box. However many times I press it in a row, at most one score is erased.
 6. The scores that I typed aren't lost, and a finished card is saved with every contest's result.
 
 ## Other rules
@@ -35,9 +19,22 @@
   the easiest holes.
 - A 1 waits for its second digit until the next move or change of score, even a move that stops at
   the card's edge.
+- Straight after a score is typed, Backspace erases it and selects its box, whatever the next box
+  holds. What the box held earlier doesn't come back. At any other time it does what Delete does.
+- A score is typed by `2` to `9`, the two digits of 10 to 19, `x`, or a `1`, with or without the
+  Enter that finishes it. On the card, Tab counts as Enter.
+- "Straight after" ends with an arrow, Home, End or any other Enter, even one that stops at the
+  card's edge. It also ends with Backspace, Delete, a `+` or `-` that changes a score, submitting the
+  form, or quitting. Keys that do nothing don't end it, and nor does a form that's cancelled, even
+  after it was refused for a mistake.
 - Players' names must differ by more than their case.
+- All three contests use full handicaps, and every pair has a match.
+- If both players in a match pick up, the hole is halved. If everyone does, its points carry.
+- Points still carried after the last hole are unclaimed.
 - A match counts the holes that both players have finished, in the card's order. A skipped hole is
   still left to play. Skins wait at the first hole that anyone hasn't finished.
+- A skipped hole counts in its place on the card, even if that changes an ended match's margin. The
+  order of typing isn't saved.
 - Correcting a score, a rank or a handicap scores every contest again, and can reopen a match.
 - Stroke play has no places until the card is finished. Equal totals share a place, with no
   countback.
