@@ -22,7 +22,8 @@ name and handicap. Enter goes to the next field. Then type the scores, a hole at
 | `x` | Picks up the ball |
 | `+`, `-` | Changes the selected score by one, which is also the way to 20 or more |
 | Arrows, Home, End, Enter | Move about the card |
-| Backspace, Delete | Erase a score. On a blank box, Backspace erases the one before |
+| Delete | Erases the selected score |
+| Backspace | Straight after you type a score, erases it and goes back to its box. Otherwise it's the same as Delete |
 | `e` | Corrects the ranks, names or handicaps. Esc cancels |
 | `q` | Quits. In the form, it's Ctrl-Q |
 

@@ -30,19 +30,25 @@ pub fn show(edit scoring: Scoring, file: CardFile) {
 fn press(edit scoring: Scoring, key: tui.Key) -> Bool {
   spec before = old scoring
 
-  // Only the selected box can change, except that Backspace on a blank box erases the one before.
-  claim if key is :backspace and before.score() is :blank {
-    scoring.box() == max(before.box() - 1, 0)
-      and scoring.card.differs_only_at(before.card, scoring.player, scoring.hole)
+  // Only the selected box can change, except that Backspace goes back to a score that was just
+  // typed.
+  claim if key is :backspace and before.just_typed is some((player, hole)) {
+    (scoring.player, scoring.hole) == (player, hole)
+      and scoring.card.differs_only_at(before.card, player, hole)
   } else {
     scoring.card.differs_only_at(before.card, before.player, before.hole)
   }
 
   // Two keys erase, and no other can lose a score. Those that don't type anything change no box.
   claim if key is :backspace | :delete {
-    scoring.score() is :blank and scoring.score_in_box_of(before) == :blank
+    scoring.score() is :blank
   } else {
     before.score() is :blank or scoring.score_in_box_of(before) != :blank
+  }
+
+  // At any other time Backspace does what Delete does, which is to stay on the box that it erases.
+  claim if key is :delete or (key is :backspace and before.just_typed is none) {
+    (scoring.player, scoring.hole) == (before.player, before.hole)
   }
 
   claim if key is not :char(_) | :backspace | :delete { scoring.card == before.card }
@@ -103,7 +109,7 @@ fn press(edit scoring: Scoring, key: tui.Key) -> Bool {
       digit = char.to_digit(10) else return false
       scoring.type_digit(Digit(digit))
     }
-    :enter | :tab => scoring.next_box()
+    :enter | :tab => scoring.enter()
     :up => scoring.move_by(-1, 0)
     :down => scoring.move_by(1, 0)
     :left => scoring.move_by(0, -1)

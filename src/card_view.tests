@@ -43,7 +43,7 @@ fn scores_after(keys: [Keystroke]) -> List<List<Score>> {
   scoring.card.players.map(golfer => golfer.scores)
 }
 
-test "on a blank box, Backspace erases the score before and Delete doesn't" {
+test "Backspace erases the score that was just typed and Delete doesn't" {
   expect scores_after([:four, :backspace]) == [scores("_ _"), scores("_ _")]
   expect scores_after([:four, :delete]) == [scores("4 _"), scores("_ _")]
 }
@@ -66,7 +66,13 @@ test "the title says that the card is finished only once it's been saved that wa
 }
 
 // A plain model of README.md's table of keys. Its boxes are in the order that they're typed.
-data Paper { player_count: Int, boxes: List<Score>, at: Int, has_typed_one: Bool = false }
+data Paper {
+  player_count: Int,
+  boxes: List<Score>,
+  at: Int,
+  has_typed_one: Bool = false,
+  just_typed: Int? = none,
+}
 
 fn boxes_of(card: Card) -> List<Score> {
   List
@@ -90,8 +96,22 @@ fn Paper.write_and_go_on(edit self, score: Score) {
   @go_to(@at + 1)
 }
 
+// Returns the box that Backspace would reach back to after this key, by the rules in NOTES.md.
+fn Paper.just_typed_after(self, key: Keystroke) -> Int? {
+  match key {
+    :one | :four | :nine | :pick_up | :capital_x => @at
+    :zero | :enter | :tab if @has_typed_one => @at
+    :up | :down | :left | :right | :home | :end | :enter | :tab | :backspace | :delete => none
+    :plus | :equals if @boxes[@at] is :holed(_) => none
+    :minus if @boxes[@at] is :holed(gross) and gross > 1 => none
+    :zero | :plus | :equals | :minus | :other_letter | :ctrl_x => @just_typed
+  }
+}
+
 fn Paper.press(edit self, key: Keystroke) {
   row = @at % @player_count
+  reaches_back_to = @just_typed
+  @just_typed = @just_typed_after(key)
   match key {
     :zero if @has_typed_one => @write_and_go_on(:holed(10))
     :one if @has_typed_one => @write_and_go_on(:holed(11))
@@ -109,7 +129,7 @@ fn Paper.press(edit self, key: Keystroke) {
     :home => @go_to(row)
     :end => @go_to(@boxes.size - @player_count + row)
     :backspace => {
-      if @boxes[@at] is :blank { @go_to(@at - 1) }
+      if reaches_back_to is some(box) { @go_to(box) }
       @write(:blank)
     }
     :delete => @write(:blank)
@@ -124,6 +144,7 @@ fn Paper.of(scoring: Scoring) -> Paper {
     boxes: boxes_of(scoring.card),
     at: scoring.hole * player_count + scoring.player,
     has_typed_one: scoring.awaits_digit,
+    just_typed: scoring.just_typed.map(((row, hole)) => hole * player_count + row),
   }
 }
 

@@ -11,8 +11,13 @@ pub type Scoring {
   pub readonly hole: Size = 0,
   // A 1 was just typed, which may be a hole in one or the start of 10 to 19.
   pub readonly awaits_digit: Bool = false,
+  // The player and the hole of the score that was just typed, which Backspace takes back.
+  pub readonly just_typed: (Size, Size)? = none,
 }
   claim @player < @card.players.size and @hole < @card.ranks.size
+  claim if @just_typed is some((player, hole)) {
+    player < @card.players.size and hole < @card.ranks.size
+  }
   // A second digit can only join a 1 in the same box.
   claim if @awaits_digit { @card.players[@player].scores[@hole] == :holed(1) }
   claim every method {
@@ -50,12 +55,12 @@ pub fn Scoring.score(self) -> Score {
 pub fn Scoring.move_by(edit self, players: Int, holes: Int) {
   @player = (@player + players).clamp(0, @card.players.size - 1)
   @hole = (@hole + holes).clamp(0, @card.ranks.size - 1)
-  @awaits_digit = false
+  (@awaits_digit, @just_typed) = (false, none)
 }
 
 // Scores are called out a hole at a time, so this goes through the players and then to the next
 // hole.
-pub fn Scoring.next_box(edit self) {
+fn Scoring.next_box(edit self) {
   if @player == @card.players.size - 1 and @hole < @card.ranks.size - 1 {
     @move_by(-@player, 1)
   } else {
@@ -63,24 +68,32 @@ pub fn Scoring.next_box(edit self) {
   }
 }
 
-fn Scoring.previous_box(edit self) {
-  if @player == 0 and @hole > 0 { @move_by(@card.players.size - 1, -1) } else { @move_by(-1, 0) }
+// Goes on from a score that's been typed in the selected box, and remembers where it is.
+fn Scoring.finish_score(edit self) {
+  typed = (@player, @hole)
+  @next_box()
+  @just_typed = typed
+}
+
+// Finishes a hole in one. At any other time it's only a move.
+pub fn Scoring.enter(edit self) {
+  if @awaits_digit { @finish_score() } else { @next_box() }
 }
 
 fn Scoring.write(edit self, score: Score) {
   @card.write(@player, @hole, score)
-  @awaits_digit = false
+  (@awaits_digit, @just_typed) = (false, none)
 }
 
 pub fn Scoring.type_digit(edit self, digit: Digit) {
   gross = Gross.of(if @awaits_digit { 10 + digit } else { digit }) else return
   @write(:holed(gross))
-  if gross == 1 { @awaits_digit = true } else { @next_box() }
+  if gross == 1 { (@awaits_digit, @just_typed) = (true, (@player, @hole)) } else { @finish_score() }
 }
 
 pub fn Scoring.pick_up(edit self) {
   @write(:picked_up)
-  @next_box()
+  @finish_score()
 }
 
 // Changes a score that's already there, as for a penalty. It can't go below 1.
@@ -92,8 +105,8 @@ pub fn Scoring.add_strokes(edit self, strokes: Int) {
 
 pub fn Scoring.clear(edit self) { @write(:blank) }
 
-// Typing a score moves on, so on a blank box this takes back the score before it.
+// Typing a score moves on, so straight after one this goes back to its box.
 pub fn Scoring.backspace(edit self) {
-  if @score() is :blank { @previous_box() }
+  if @just_typed is some((player, hole)) { @move_by(player - @player, hole - @hole) }
   @clear()
 }

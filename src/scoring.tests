@@ -20,7 +20,7 @@ test "scores fill a hole, then the next, and stop at the last box" {
 test "a 1 starts a score of 10 to 19, unless the selection moves first" {
   var scoring = blank_card()
   for digit in [1, 0, 1, 1, 1] { scoring.type_digit(digit) }
-  scoring.next_box()
+  scoring.enter()
   scoring.type_digit(4)
   expect scoring.shows("10 1", "11 4")
 }
@@ -44,17 +44,14 @@ test "strokes can be added past 19, but not taken below 1 or added to a blank" {
   expect scoring.shows("21 _", "_ _")
 }
 
-test "backspace takes back one score at a time" {
+test "backspace takes back the last score, and no more" {
   var scoring = blank_card()
   for digit in [4, 5, 6] { scoring.type_digit(digit) }
   scoring.backspace()
   expect scoring.shows("4 _", "5 _")
 
-  scoring.backspace()
-  expect scoring.shows("4 _", "_ _")
-
-  for _ in 0..3 { scoring.backspace() }
-  expect scoring == blank_card()
+  for _ in 0..4 { scoring.backspace() }
+  expect scoring.shows("4 _", "5 _") and (scoring.player, scoring.hole) == (0, 1)
 }
 
 test "a round carries on at its first blank box" {

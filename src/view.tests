@@ -2,7 +2,7 @@
 import system { FakeDisk }
 import ./card { Card }
 import ./handicap { Rank }
-import ./samples { Sketch, Stage, player }
+import ./samples { Sketch, Stage, player, scores }
 import ./score { Score }
 
 with Fs, Disk, FileInfo, FileControl = FakeDisk.new()
@@ -10,6 +10,9 @@ with Fs, Disk, FileInfo, FileControl = FakeDisk.new()
 const up = "\x1b[A"
 const down = "\x1b[B"
 const right = "\x1b[C"
+const left = "\x1b[D"
+const home = "\x1b[H"
+const backspace = "\x7f"
 
 // Sets up the card in samples.tests, with no scores.
 const setup_keys = "2 4 1 3\rAnn\r0\rBob\r2\rCy\r5\r\r\r"
@@ -76,6 +79,57 @@ test "a corrected handicap changes the contests" {
 
 test "Esc leaves the card as it was" {
   expect screen_after("{setup_keys}456{correct_ann}\x1b") == screen_after("{setup_keys}456")
+}
+
+// Types the keys on a blank card of three holes, and checks both players' scores and the selected
+// box.
+fn check_keys(keys: Str, ann: Str, bob: Str, selected: Str) {
+  card = Card.new([1, 2, 3], [player("Ann", 0, "_ _ _"), player("Bob", 0, "_ _ _")])
+  var app = App.new(card), session = ui.Session.new((80, 24))
+  session.send_keys(keys)
+  frame = session.render((edit provider) => with ui.View = edit provider {
+    show(edit app, CardFile.new())
+  })
+
+  scoring = app.scoring else panic("the card is gone")
+  expect scoring.card.players.map(golfer => golfer.scores) == [scores(ann), scores(bob)]
+  expect frame.text().contains(selected)
+}
+
+test "Backspace twice on an old score erases nobody else's" {
+  check_keys("4567{left}{down}{backspace}{backspace}3", "4 6 _", "5 3 _", "Hole 3: Ann")
+}
+
+test "Backspace takes back a mistyped correction, and not the next player's score" {
+  check_keys("4567{home}8{backspace}", "_ 6 _", "5 7 _", "Hole 1: Ann")
+  check_keys("4567{home}8{backspace}3", "3 6 _", "5 7 _", "Hole 1: Bob")
+}
+
+test "holding Backspace down erases one score" {
+  check_keys("456x{backspace.repeat(30)}", "4 6 _", "5 _ _", "Hole 2: Bob")
+}
+
+test "after a move, even one that stops at the edge, Backspace stays on the selected box" {
+  check_keys("45{each("{right}{left}", up)}{backspace}", "4 _ _", "5 _ _", "Hole 2: Ann")
+}
+
+test "Backspace takes back the whole of a score that begins with 1" {
+  typed = each("12", "1\r", "1\t", "1{backspace}")
+  check_keys("4{typed}{backspace}", "4 _ _", "_ _ _", "Hole 1: Bob")
+}
+
+test "an Enter that doesn't finish a 1 is a move, which Backspace doesn't reach back over" {
+  check_keys("41\r\r{backspace}", "4 _ _", "1 _ _", "Hole 2: Bob")
+  check_keys("45\r{backspace}", "4 _ _", "5 _ _", "Hole 2: Bob")
+}
+
+test "Backspace reaches back over a key that does nothing, but not over a change of score" {
+  check_keys("45+0{backspace}", "4 _ _", "_ _ _", "Hole 1: Bob")
+  check_keys("45{left}3+{backspace}", "3 _ _", "_ _ _", "Hole 1: Bob")
+}
+
+test "Backspace twice in the last box erases only that one" {
+  check_keys("456789{backspace}{backspace}", "4 6 8", "5 7 _", "Hole 3: Bob")
 }
 
 // Lists the boxes that aren't blank, by their holes, for each player who has any.
