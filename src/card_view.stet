@@ -101,6 +101,23 @@ fn press(edit scoring: Scoring, key: tui.Key) -> Bool {
     scoring.box() == before.box() and (before.awaits_digit or key is :char('1'))
   }
 
+  // A score counts as just typed from the key that types it, or the Enter that finishes a 1, until
+  // a move, an erasure or a change of score. Any other key does nothing.
+  claim if key is :char('1'..='9' | 'x' | 'X')
+      or (before.awaits_digit and key is :char('0') | :enter | :tab) {
+    scoring.just_typed == (before.player, before.hole)
+  } else if key is :enter | :tab | :up | :down | :left | :right | :home | :end | :backspace
+        | :delete
+      or scoring.card != before.card {
+    scoring.just_typed is none
+  } else {
+    scoring == before
+  }
+
+  // Holding Backspace down erases one score at most, since after one press another does nothing.
+  claim if key is :backspace { scoring.has_nothing_to_erase() }
+  claim if key is :backspace and before.has_nothing_to_erase() { scoring == before }
+
   match key {
     :char('x' | 'X') => scoring.pick_up()
     :char('+' | '=') => scoring.add_strokes(1)

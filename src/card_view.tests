@@ -166,6 +166,24 @@ test "any keys do what a plain model of them does" (
   }
 }
 
+test "whatever was typed before, holding Backspace down erases one score at most" (
+  sketch: Sketch,
+  stage: Stage,
+  keys: Keystrokes,
+) {
+  var scoring = Scoring.new(sketch.card(each(2, 3, 4), stage))
+  type_keys(edit scoring, keys)
+  before = boxes_of(scoring.card)
+  type_keys(edit scoring, List.filled(5, Keystroke.backspace))
+
+  var changed = List<Score>()
+  for at, score in boxes_of(scoring.card) {
+    if score != before[at] { changed.push(score) }
+  }
+
+  expect changed.is_empty() or changed == [:blank]
+}
+
 test "every two keys do what the model does, from every box of a small card" {
   card = Card.new([1, 2], [player("Ann", 0, "2 _"), player("Bob", 0, "X 1")])
   var scoring = Scoring.new(card)

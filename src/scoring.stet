@@ -32,9 +32,13 @@ pub spec fn Scoring.score_in_box_of(self, earlier: Scoring) -> Score? {
   (try @card.players.get(earlier.player)).scores.get(earlier.hole)
 }
 
+pub spec fn Scoring.has_nothing_to_erase(self) -> Bool {
+  @just_typed is none and @score_in_box_of(self) == :blank
+}
+
 // Begins at the first blank box, so that a round carries on where it stopped.
 pub fn Scoring.new(take card: Card) -> Scoring {
-  claim result.card == old card and not result.awaits_digit
+  claim result.card == old card and not result.awaits_digit and result.just_typed is none
 
   for hole in 0..card.ranks.size {
     if card.players.find_where(each => each.scores[hole] is :blank) is some(player) {
