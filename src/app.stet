@@ -12,21 +12,34 @@ pub data App {
 }
 
 pub fn App.new(saved: Card?) -> App {
+  claim if result.scoring is some(scoring) { scoring.just_typed is none }
+
   card = saved else return App {}
   App { scoring: Scoring.new(card), form: none }
 }
 
 pub fn App.open_form(edit self) {
+  claim @scoring == old @scoring
+
   if @scoring is some(scoring) { @form = Form.of(scoring.card) }
 }
 
 // Goes back to the card as it was, if there is one.
 pub fn App.cancel_form(edit self) {
+  claim @scoring == old @scoring
+
   if @scoring is not none { (@form, @mistake) = (none, "") }
 }
 
 // Closes the form, unless it has a mistake.
 pub fn App.submit_form(edit self) {
+  // Backspace can't reach back past a form that's accepted. One that's refused changes nothing.
+  claim if old @form is not none and @form is none {
+    @scoring is some(scoring) and scoring.just_typed is none
+  } else {
+    @scoring == old @scoring
+  }
+
   form = @form else return
   card = form.to_card() catch mistake {
     @mistake = mistake.message

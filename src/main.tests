@@ -97,6 +97,21 @@ test "a score that's typed just before a signal is saved" with scenarios {
   })
 }
 
+test "what Backspace takes back is saved, and it doesn't reach into an earlier run" with scenarios {
+  scenarios.run(main, autostart: false, () => {
+    first = open_round()
+    press(first, "{setup_keys}45", "Hole 2: Ann")
+    first.type_text("q")
+    expect first.wait_for_exit(1s) == 0
+
+    second = open_round()
+    press(second, "", "Hole 2: Ann")
+    second.type_text("\x7f67\x7f\x7fq")
+    expect second.wait_for_exit(1s) == 0
+    expect read_file("round.json") == saved_round("4 6", "5 _")
+  })
+}
+
 test "a score is saved while the form is open" with scenarios {
   scenarios.run(main, autostart: false, () => {
     press(open_round(), "{setup_keys}7e", "Course")

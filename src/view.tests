@@ -13,6 +13,7 @@ const right = "\x1b[C"
 const left = "\x1b[D"
 const home = "\x1b[H"
 const backspace = "\x7f"
+const escape = "\x1b"
 
 // Sets up the card in samples.tests, with no scores.
 const setup_keys = "2 4 1 3\rAnn\r0\rBob\r2\rCy\r5\r\r\r"
@@ -86,7 +87,7 @@ test "Esc leaves the card as it was" {
 fn check_keys(keys: Str, ann: Str, bob: Str, selected: Str) {
   card = Card.new([1, 2, 3], [player("Ann", 0, "_ _ _"), player("Bob", 0, "_ _ _")])
   var app = App.new(card), session = ui.Session.new((80, 24))
-  session.send_keys(keys)
+  session.send_keys(keys, uses_alt: false)
   frame = session.render((edit provider) => with ui.View = edit provider {
     show(edit app, CardFile.new())
   })
@@ -130,6 +131,19 @@ test "Backspace reaches back over a key that does nothing, but not over a change
 
 test "Backspace twice in the last box erases only that one" {
   check_keys("456789{backspace}{backspace}", "4 6 8", "5 7 _", "Hole 3: Bob")
+}
+
+// Goes from the form's first field to its button, past two players, and presses it.
+const submit = "\r\r\r\r\r\r\r"
+
+test "Backspace reaches back over a form that's cancelled, whatever was done in it" {
+  // The last of these repeats a rank, so the form is refused.
+  in_form = each("", backspace, " 4\r", " 3{submit}")
+  check_keys("45e{in_form}{escape}{backspace}", "4 _ _", "_ _ _", "Hole 1: Bob")
+}
+
+test "Backspace doesn't reach back over a form that's submitted" {
+  check_keys("45e{submit}{backspace}", "4 _ _", "5 _ _", "Hole 2: Ann")
 }
 
 // Lists the boxes that aren't blank, by their holes, for each player who has any.
