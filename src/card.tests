@@ -45,6 +45,18 @@ test "a match is won on the hole that settles it, even after a skipped one" {
   expect card.matches()[0].standing == Standing { lead: 3, holes_left: 1, won_on: 3 }
 }
 
+test "a skipped hole counts in its place, even if that changes an ended match's margin" {
+  var card = Card.new([1, 2, 3, 4], [player("Ann", 0, "_ 4 4 4"), player("Bob", 0, "4 5 5 5")])
+  card.write(0, 0, :holed(5))
+  expect card.matches()[0].standing == Standing { lead: 2, holes_left: 0, won_on: 3 }
+}
+
+test "a hole on which everyone picks up is halved, and its point carries" {
+  card = Card.new([1, 2], [player("Ann", 0, "X 4"), player("Bob", 1, "X 5")])
+  expect card.matches()[0].standing == Standing { lead: 1, holes_left: 0, won_on: 1 }
+  expect card.skins().points == [2, 0]
+}
+
 test "a card agrees with a plain model of the spec, at any stage of the round" (sketch: Sketch) {
   card = sketch.card(each(2, 3, 4), each(Stage.all))
   expect card.rounds().map(round => round.map(entry => entry.allowance))
