@@ -24,9 +24,9 @@
 - A score is typed by `2` to `9`, the two digits of 10 to 19, `x`, or a `1`, with or without the
   Enter that finishes it. On the card, Tab counts as Enter.
 - "Straight after" ends with an arrow, Home, End or any other Enter, even one that stops at the
-  card's edge. It also ends with Backspace, Delete, a `+` or `-` that changes a score, submitting the
-  form, or quitting. Keys that do nothing don't end it, and nor does a form that's cancelled, even
-  after it was refused for a mistake.
+  card's edge. It also ends with Backspace, Delete, a `+` or `-` that changes a score, submitting
+  the form, or quitting. Keys that do nothing don't end it, and nor does a form that's cancelled,
+  even after it was refused for a mistake.
 - Players' names must differ by more than their case.
 - All three contests use full handicaps, and every pair has a match.
 - If both players in a match pick up, the hole is halved. If everyone does, its points carry.

@@ -11,6 +11,9 @@ A full card of 18 holes needs 80 columns and 24 rows. The card is saved in the f
 and the same command carries on from it. Once every box is filled, the file also has every contest's
 result, as JSON.
 
+While the screen says that the card isn't saved, closing the window loses the unsaved scores,
+whereas quitting prints them.
+
 ## Using it
 First enter each hole's rank in playing order, such as `7 15 1 11 3 17 9 13 5`, and each player's
 name and handicap. Enter goes to the next field. Then type the scores, a hole at a time.
@@ -26,6 +29,10 @@ name and handicap. Enter goes to the next field. Then type the scores, a hole at
 | Backspace | Straight after you type a score, erases it and goes back to its box. Otherwise it's the same as Delete |
 | `e` | Corrects the ranks, names or handicaps. Esc cancels |
 | `q` | Quits. In the form, it's Ctrl-Q |
+
+"Straight after" lasts until you move, erase, change a score with `+` or `-`, submit the form or
+quit. The Enter that finishes a hole in one isn't a move. Backspace leaves the box blank, and
+doesn't bring back what it held earlier.
 
 Under a score, `•` is a handicap stroke, `3•` is three, and `+1` is one given back. The Skins row has
 the points won on each hole, or `>` if they carried, and the winning score is underlined. A match
@@ -52,10 +59,13 @@ panic.
   card is finished, a lower total has a better place, and equal totals share one.
 - **Results.** The results that are handed to the screen and the file have each player's own total,
   place and points beside their name, and each match's leader, margin and state.
-- **Keys.** On the card, a key can change only the selected box, except that Backspace on a blank box
-  erases the one before. A digit or `x` writes what was typed, `+` and `-` change a score by one,
-  only Backspace and Delete erase, and no other key changes a score. A whole score or Enter leads to
-  the next box. A 1 never joins a digit that's typed after a move.
+- **Keys.** On the card, a key can change only the selected box, except for Backspace straight after
+  a score. A digit or `x` writes what was typed, `+` and `-` change a score by one, only Backspace
+  and Delete erase, and no other key changes a score. A whole score or Enter leads to the next box.
+  A 1 never joins a digit that's typed after a move.
+- **Backspace.** Straight after a score, it erases just that score and selects its box. Otherwise it
+  erases just the selected box, and stays there. A second press in a row changes nothing. "Straight
+  after" ends exactly as described above, so it outlasts a cancelled form and keys that do nothing.
 - **Corrections.** The form opens with each player's scores in their row. A card that's made from the
   form has every one of those scores, on the same hole and under that row's name.
 - **Saving.** After a save, the card counts as saved exactly when the write succeeded, and otherwise
@@ -69,7 +79,7 @@ The proofs stop at the terminal and at the file's contents.
 - That a shortened name can't be taken for another player's is tested at 80 columns, with names
   that are alike.
 - Reading keys from the terminal, and where the arrows, Home and End go, are tested against a plain
-  model of the table above.
+  model of the table above. Which keys open, cancel and submit the form is tested by examples.
 - That the form's fields leave the scores alone is tested with generated edits. Reading its ranks,
   names and handicaps, and the layout of both screens, are tested mostly by examples.
 - When the card is saved, that a failed save is shown, and that another run's scores aren't saved
