@@ -1,11 +1,13 @@
-// The card: the course, the players and their scores. Every contest is worked out from it afresh,
-// so correcting a score corrects them all.
+// The card: the course, the players, their scores and the terms of their matches. Every contest is
+// worked out from it afresh, so correcting a score corrects them all.
 import unicode
 import ./handicap { Handicap, Rank, allot, strokes_on }
 import ./match_play
-import ./score { Entry, Score }
+import ./pairing { Pairing, Side, every_pair, is_every_pair }
+import ./score { Entry, Score, is_better }
 import ./skins { Skins }
 import ./stroke_play
+import ./terms { Terms }
 
 pub const min_players = 2
 pub const max_players = 4
@@ -14,7 +16,11 @@ pub const max_players = 4
 pub data Player { name: Text, handicap: Handicap, scores: List<Score> }
 
 // `ranks` has each hole's difficulty, in the order that they're played.
-pub type Card { pub readonly ranks: List<Rank>, pub readonly players: List<Player> }
+pub type Card {
+  pub readonly ranks: List<Rank>,
+  pub readonly players: List<Player>,
+  pub readonly terms: Terms,
+}
   claim not @ranks.is_empty() and min_players <= @players.size <= max_players
   claim every player in @players { player.scores.size == @ranks.size }
   claim every a in 0..@ranks.size {
@@ -26,8 +32,9 @@ pub type Card { pub readonly ranks: List<Rank>, pub readonly players: List<Playe
       unicode.name_key(@players[a].name) != unicode.name_key(@players[b].name)
     }
   }
+  claim pairing.is_valid(@terms.pairings, @players.size)
 
-// Why a course and some players don't make a card.
+// Why a course, some players and their terms don't make a card.
 pub type Invalid =
   | no_holes
   | repeated_rank(Rank)
@@ -35,6 +42,7 @@ pub type Invalid =
   | blank_name
   | repeated_name(Text)
   | wrong_score_count(Text)
+  | matches(pairing.Problem)
 
 pub Invalid is Shown {
   fn text(self) -> Text {
@@ -45,11 +53,12 @@ pub Invalid is Shown {
       :blank_name => "Every player needs a name."
       :repeated_name(name) => "Two players are named {name}."
       :wrong_score_count(name) => "{name} doesn't have one box for each hole."
+      :matches(problem) => "{problem}"
     }
   }
 }
 
-spec fn makes_a_card(ranks: [Rank], players: [Player]) -> Bool {
+spec fn makes_a_card(ranks: [Rank], players: [Player], terms: Terms) -> Bool {
   not ranks.is_empty()
     and 2 <= players.size <= 4
     and every a in 0..ranks.size {
@@ -62,13 +71,20 @@ spec fn makes_a_card(ranks: [Rank], players: [Player]) -> Bool {
           unicode.name_key(player.name) != unicode.name_key(players[b].name)
         }
     }
+    and pairing.is_valid(terms.pairings, players.size)
 }
 
-pub fn Card.new(take ranks: List<Rank>, take players: List<Player>) -> Card {
-  claim if succeeds { result.ranks == old ranks and result.players == old players }
+pub fn Card.new(
+  take ranks: List<Rank>,
+  take players: List<Player>,
+  take terms: Terms = Terms {},
+) -> Card {
+  claim if succeeds {
+    result.ranks == old ranks and result.players == old players and result.terms == old terms
+  }
 
   // Nothing is refused without a reason.
-  claim succeeds == makes_a_card(old ranks, old players)
+  claim succeeds == makes_a_card(old ranks, old players, old terms)
 
   if ranks.is_empty() { fail Invalid.no_holes }
   var seen_ranks = Set<Int>()
@@ -84,19 +100,23 @@ pub fn Card.new(take ranks: List<Rank>, take players: List<Player>) -> Card {
     if player.scores.size != ranks.size { fail Invalid.wrong_score_count(player.name) }
   }
 
-  Card { ranks, players }
+  pairing.check(terms.pairings, players.size) catch problem { fail Invalid.matches(problem) }
+  Card { ranks, players, terms }
 }
 
-// The course, the players and every other box are the same on both cards.
+// The course, the players, the terms and every other box are the same on both cards.
 pub spec fn Card.differs_only_at(self, other: Card, player: Int, hole: Int) -> Bool {
-  @ranks == other.ranks and @players.size == other.players.size and every row, golfer in @players {
-    golfer.name == other.players[row].name
-      and golfer.handicap == other.players[row].handicap
-      and every column in 0..@ranks.size {
-        (row == player and column == hole)
-          or golfer.scores[column] == other.players[row].scores[column]
-      }
-  }
+  @ranks == other.ranks
+    and @terms == other.terms
+    and @players.size == other.players.size
+    and every row, golfer in @players {
+      golfer.name == other.players[row].name
+        and golfer.handicap == other.players[row].handicap
+        and every column in 0..@ranks.size {
+          (row == player and column == hole)
+            or golfer.scores[column] == other.players[row].scores[column]
+        }
+    }
 }
 
 pub fn Card.write(edit self, player: Size, hole: Size, score: Score) {
@@ -164,30 +184,75 @@ pub fn Card.totals(self) -> List<stroke_play.Total?> {
   @rounds().map(round => stroke_play.total(round))
 }
 
-// `first` and `second` are positions in the card's players.
-pub data Match { first: Size, second: Size, standing: match_play.Standing }
-
-// How each hole went for the first of two players, in the card's order.
-pub spec fn Card.outcomes(self, first: Int, second: Int) -> [match_play.Outcome] {
-  require 0 <= first < @players.size and 0 <= second < @players.size
-
-  range_list(0, @ranks.size)
-    .map(hole => match_play.outcome(@entry(first, hole), @entry(second, hole)))
-}
-
-spec fn count_between(matches: [Match], first: Int, second: Int) -> Int {
-  matches.count(game => game.first == first and game.second == second)
-}
-
-// Every pair of players has a match.
-pub fn Card.matches(self) -> List<Match> {
-  claim every game in result { game.first < game.second < @players.size }
-  claim every second in 0..@players.size {
-    every first in 0..second { count_between(result, first, second) == 1 }
+// Returns who plays whom.
+pub fn Card.pairings(self) -> List<Pairing> {
+  claim if @terms.pairings.is_empty() {
+    is_every_pair(result, @players.size)
+  } else {
+    result == @terms.pairings
   }
 
+  claim every pairing in result { pairing.is_playable(@players.size) }
+
+  if @terms.pairings.is_empty() { every_pair(@players.size) } else { @terms.pairings }
+}
+
+pub data Match { pairing: Pairing, standing: match_play.Standing }
+
+// One of us beats every opponent.
+spec fn Card.wins_hole(self, us: Side, them: Side, hole: Int) -> Bool {
+  require 0 <= hole < @ranks.size
+  require every player in us { player < @players.size }
+  require every player in them { player < @players.size }
+
+  any player in us {
+    every opponent in them { is_better(@entry(player, hole), @entry(opponent, hole)) }
+  }
+}
+
+// How a hole went for the first side.
+spec fn Card.outcome(self, pairing: Pairing, hole: Int) -> match_play.Outcome {
+  require pairing.is_playable(@players.size) and 0 <= hole < @ranks.size
+
+  if pairing.first.any(player => @players[player].scores[hole] is :blank)
+      or pairing.second.any(player => @players[player].scores[hole] is :blank) {
+    :unplayed
+  } else if @wins_hole(pairing.first, pairing.second, hole) {
+    :won
+  } else if @wins_hole(pairing.second, pairing.first, hole) {
+    :lost
+  } else {
+    :halved
+  }
+}
+
+spec fn Card.outcomes(self, pairing: Pairing) -> [match_play.Outcome] {
+  require pairing.is_playable(@players.size)
+
+  range_list(0, @ranks.size).map(hole => @outcome(pairing, hole))
+}
+
+// Returns the entry that counts for a side on each hole.
+fn Card.side_round(self, side: Side) -> List<Entry> {
+  round = @round(side[0])
+  if side.size == 1 { return round }
+  partners = @round(side[1])
+  List.filled_by(round.size, hole => match_play.better_ball(round[hole], partners[hole]))
+}
+
+// Returns how each hole went for the first side, in the card's order.
+fn Card.play(self, pairing: Pairing) -> List<match_play.Outcome> {
+  proved require pairing.is_playable(@players.size)
+  claim result == @outcomes(pairing)
+
+  (first, second) = (@side_round(pairing.first), @side_round(pairing.second))
+  List.filled_by(@ranks.size, hole => match_play.outcome(first[hole], second[hole]))
+}
+
+pub fn Card.matches(self) -> List<Match> {
+  claim result.map(game => game.pairing) == @pairings()
   claim every game in result {
-    game.standing == match_play.standing(@outcomes(game.first, game.second))
+    game.standing == match_play.standing(@outcomes(game.pairing))
   }
 
   claim every game in result {
@@ -201,34 +266,7 @@ pub fn Card.matches(self) -> List<Match> {
     }
   }
 
-  rounds = @rounds()
-  var matches = List<Match>()
-  for first in 0..rounds.size {
-    invariant every b in 0..rounds.size {
-      every a in 0..b { count_between(matches, a, b) == Int(a < first) }
-    }
-
-    for second in first + 1..rounds.size {
-      invariant every b in 0..rounds.size {
-        every a in 0..b {
-          count_between(matches, a, b) == Int(a < first or (a == first and b < second))
-        }
-      }
-
-      holes = List.filled_by(@ranks.size, hole => {
-        match_play.outcome(rounds[first][hole], rounds[second][hole])
-      })
-
-      prove holes == @outcomes(first, second)
-      prove if @is_finished() {
-        every hole in holes { hole is not :unplayed }
-      }
-
-      matches.push(Match { first, second, standing: match_play.standing(holes) })
-    }
-  }
-
-  matches
+  @pairings().map(pairing => Match { pairing, standing: match_play.standing(@play(pairing)) })
 }
 
 pub spec fn Card.entries_on(self, hole: Int) -> [Entry] {

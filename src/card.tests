@@ -1,6 +1,8 @@
 import ./match_play { Standing }
 import ./model
-import ./samples { Sketch, Stage, finished_card, player }
+import ./samples {
+  Agreement, Sketch, Stage, every_match, finished_card, four_ball, listing, player,
+}
 import ./stroke_play { Total }
 
 test "one card scores all three contests" {
@@ -8,10 +10,10 @@ test "one card scores all three contests" {
   expect card.is_finished()
   expect card.totals()
     == [Total { holes: 4, gross: 16, net: 16 }, Total { holes: 4, gross: 18, net: 16 }, none]
-  expect card.matches() == [
-    Match { first: 0, second: 1, standing: Standing { lead: 2, holes_left: 1, won_on: 2 } },
-    Match { first: 0, second: 2, standing: Standing { lead: 3, holes_left: 1, won_on: 2 } },
-    Match { first: 1, second: 2, standing: Standing { lead: 2, holes_left: 1, won_on: 2 } },
+  expect card.matches().map(game => (game.pairing, game.standing)) == [
+    (Pairing { first: [0], second: [1] }, Standing { lead: 2, holes_left: 1, won_on: 2 }),
+    (Pairing { first: [0], second: [2] }, Standing { lead: 3, holes_left: 1, won_on: 2 }),
+    (Pairing { first: [1], second: [2] }, Standing { lead: 2, holes_left: 1, won_on: 2 }),
   ]
   expect card.skins().points == [3, 0, 0] and card.skins().carried == 1
 }
@@ -64,4 +66,20 @@ test "a card agrees with a plain model of the spec, at any stage of the round" (
   expect card.totals() == model.totals(card)
   expect card.matches() == model.matches(card)
   expect card.skins() == model.skins(card)
+}
+
+test "a card is refused unless its players can play its matches" {
+  card = finished_card()
+  expect Card.new(card.ranks, card.players, listing("1v4")) fails Invalid.matches(:no_player(4))
+  expect four_ball(listing(every_match)).matches().size == 21
+}
+
+test "agreed matches follow the model, and leave the other contests alone" (
+  sketch: Sketch,
+  agreement: Agreement,
+) {
+  usual = sketch.card(each(2, 3, 4), each(Stage.all))
+  card = agreement.on(usual)
+  expect card.matches() == model.matches(card)
+  expect card.totals() == usual.totals() and card.skins() == usual.skins()
 }

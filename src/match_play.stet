@@ -1,15 +1,25 @@
 // A head-to-head match, which is scored by holes won.
 import ./score { Entry, is_better }
 
-// How a hole went for the first of the two players.
+// How a hole went for the first of the two sides.
 pub type Outcome = won | lost | halved | unplayed
 
 pub data Standing {
-  // The first player's holes won, less the second player's.
+  // The first side's holes won, less the second side's.
   lead: Int,
   holes_left: Int,
   // The position of the hole on which the lead first exceeded the holes left.
   won_on: Size?,
+}
+
+// Returns the entry that counts for two partners, which is blank until they've both finished.
+pub fn better_ball(mine: Entry, partners: Entry) -> Entry {
+  claim result == mine or result == partners
+  claim (result.score is :blank) == (mine.score is :blank or partners.score is :blank)
+  claim not is_better(mine, result) and not is_better(partners, result)
+  claim (result.score is :picked_up) == (mine.score is :picked_up and partners.score is :picked_up)
+
+  if not partners.is_played() or partners.beats(mine) { partners } else { mine }
 }
 
 pub fn outcome(mine: Entry, theirs: Entry) -> Outcome {

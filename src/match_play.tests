@@ -15,6 +15,12 @@ test "picking up loses to any score" {
   expect outcome(Entry { score: :picked_up, allowance: 3 }, scratch(:holed(19))) is :lost
 }
 
+test "my partner's score stands if I pick up, but not before I've finished" {
+  (holed, picked_up, blank) = (scratch(:holed(9)), scratch(:picked_up), scratch(:blank))
+  expect better_ball(picked_up, holed) == holed and better_ball(holed, picked_up) == holed
+  expect better_ball(blank, holed) == blank and better_ball(holed, blank) == blank
+}
+
 test "a lead that equals the holes left doesn't end the match" {
   expect standing([:won, :won, :unplayed, :unplayed])
     == Standing { lead: 2, holes_left: 2, won_on: none }

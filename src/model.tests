@@ -3,6 +3,7 @@
 import ./card { Card, Match, Player }
 import ./handicap { Rank }
 import ./match_play { Standing }
+import ./pairing { Pairing, Side }
 import ./results { MatchResult, Results, SkinsResult, StrokeResult }
 import ./skins { Prize, Skins }
 import ./stroke_play { Total }
@@ -46,11 +47,28 @@ pub fn totals(card: Card) -> List<Total?> {
   })
 }
 
-fn standing(mine: [Int?], theirs: [Int?]) -> Standing {
-  var now = Standing { lead: 0, holes_left: mine.size, won_on: none }
-  for hole in 0..mine.size {
-    if now.won_on is none and mine[hole] is some(my_net) and theirs[hole] is some(their_net) {
-      now.lead += (their_net - my_net).sign()
+pub fn pairings(card: Card) -> List<Pairing> {
+  if not card.terms.pairings.is_empty() { return card.terms.pairings }
+  pairs: List<(Size, Size)> = [(0, 1), (0, 2), (0, 3), (1, 2), (1, 3), (2, 3)]
+  pairs
+    .filter(((_, second)) => second < card.players.size)
+    .map(((first, second)) => Pairing { first: [first], second: [second] })
+}
+
+// Returns a side's best adjusted score on a hole, once all its players have finished it.
+fn side_net(adjusted: [List<Int?>], side: Side, hole: Size) -> Int? {
+  finished = side.filter_map(row => adjusted[row][hole])
+  if finished.size == side.size { finished.min() } else { none }
+}
+
+fn standing(card: Card, pairing: Pairing) -> Standing {
+  adjusted = nets(card)
+  var now = Standing { lead: 0, holes_left: card.ranks.size, won_on: none }
+  for hole in 0..card.ranks.size {
+    if now.won_on is none
+        and side_net(adjusted, pairing.first, hole) is some(our_net)
+        and side_net(adjusted, pairing.second, hole) is some(their_net) {
+      now.lead += (their_net - our_net).sign()
       now.holes_left -= 1
       if now.lead.abs() > now.holes_left { now.won_on = hole }
     }
@@ -60,14 +78,7 @@ fn standing(mine: [Int?], theirs: [Int?]) -> Standing {
 }
 
 pub fn matches(card: Card) -> List<Match> {
-  adjusted = nets(card)
-  [(0, 1), (0, 2), (0, 3), (1, 2), (1, 3), (2, 3)]
-    .filter(((_, second)) => second < adjusted.size)
-    .map(((first, second)) => Match {
-      first,
-      second,
-      standing: standing(adjusted[first], adjusted[second]),
-    })
+  pairings(card).map(pairing => Match { pairing, standing: standing(card, pairing) })
 }
 
 pub fn skins(card: Card) -> Skins {
@@ -108,15 +119,19 @@ fn stroke_results(card: Card) -> List<StrokeResult> {
 
 fn match_result(card: Card, game: Match) -> MatchResult {
   (lead, holes_left) = (game.standing.lead, game.standing.holes_left)
+  var ours = game.pairing.first.map(row => card.players[row].name)
+  var theirs = game.pairing.second.map(row => card.players[row].name)
+  if lead < 0 { swap(edit ours, edit theirs) }
   var row = MatchResult {
-    player: card.players[game.first].name,
-    opponent: card.players[game.second].name,
+    player: ours[0],
+    partner: ours.get(1),
+    opponent: theirs[0],
+    opponents_partner: theirs.get(1),
     state: :playing,
     holes_up: max(lead, -lead),
     holes_left,
   }
 
-  if lead < 0 { swap(edit row.player, edit row.opponent) }
   if row.holes_up > holes_left { row.state = :won }
   if lead == 0 and holes_left == 0 { row.state = :halved }
   row

@@ -8,6 +8,44 @@ pub data Pairing { first: Side, second: Side }
 
 pub fn Pairing.has(self, player: Size) -> Bool { @first.has(player) or @second.has(player) }
 
+spec fn count_between(pairings: [Pairing], first: Int, second: Int) -> Int {
+  pairings.count(pairing => pairing.first == [first] and pairing.second == [second])
+}
+
+pub spec fn is_every_pair(pairings: [Pairing], player_count: Int) -> Bool {
+  every pairing in pairings {
+    pairing.first.size == 1
+      and pairing.second.size == 1
+      and pairing.first[0] < pairing.second[0] < player_count
+  }
+    and every second in 0..player_count {
+      every first in 0..second { count_between(pairings, first, second) == 1 }
+    }
+}
+
+pub fn every_pair(player_count: Size) -> List<Pairing> {
+  claim is_every_pair(result, player_count)
+
+  var pairings = List<Pairing>()
+  for first in 0..player_count {
+    invariant every b in 0..player_count {
+      every a in 0..b { count_between(pairings, a, b) == Int(a < first) }
+    }
+
+    for second in first + 1..player_count {
+      invariant every b in 0..player_count {
+        every a in 0..b {
+          count_between(pairings, a, b) == Int(a < first or (a == first and b < second))
+        }
+      }
+
+      pairings.push(Pairing { first: [first], second: [second] })
+    }
+  }
+
+  pairings
+}
+
 // Why a list is refused. Rows and matches are counted from 1.
 pub type Problem =
   | not_a_match(Text)

@@ -1,5 +1,6 @@
 // How every contest stands, by the players' names.
 import ./card { Card, Match }
+import ./pairing { Side }
 import ./stroke_play { Total }
 
 // An incomplete total is none. Nobody has a place until the card is finished, since totals over
@@ -8,10 +9,12 @@ pub data StrokeResult { player: Text, total: Total?, place: Int? }
 
 pub type MatchState = playing | won | halved
 
-// If either player is ahead, it's `player`.
+// If either side is ahead, it's that of `player` and any `partner`.
 pub data MatchResult {
   player: Text,
+  partner: Text? = none,
   opponent: Text,
+  opponents_partner: Text? = none,
   state: MatchState,
   holes_up: Int,
   holes_left: Int,
@@ -26,15 +29,25 @@ pub data Results {
   unclaimed_skins: Int,
 }
 
-spec fn is_match_result_of(row: MatchResult, card: Card, game: Match) -> Bool {
-  require game.first < card.players.size and game.second < card.players.size
+spec fn is_named(side: Side, card: Card, name: Str, partner: Text?) -> Bool {
+  require not side.is_empty() and every player in side { player < card.players.size }
 
-  (first, second) = (card.players[game.first].name, card.players[game.second].name)
-  lead = game.standing.lead
+  name == card.players[side[0]].name
+    and if side.size == 1 { partner is none } else { partner == card.players[side[1]].name }
+}
+
+spec fn is_match_result_of(row: MatchResult, card: Card, game: Match) -> Bool {
+  require game.pairing.is_playable(card.players.size)
+
+  (first, second, lead) = (game.pairing.first, game.pairing.second, game.standing.lead)
   is_named_in_order = if lead >= 0 {
-    row.player == first and row.opponent == second and row.holes_up == lead
+    is_named(first, card, row.player, row.partner)
+      and is_named(second, card, row.opponent, row.opponents_partner)
+      and row.holes_up == lead
   } else {
-    row.player == second and row.opponent == first and row.holes_up == -lead
+    is_named(second, card, row.player, row.partner)
+      and is_named(first, card, row.opponent, row.opponents_partner)
+      and row.holes_up == -lead
   }
 
   is_named_in_order and row.holes_left == game.standing.holes_left
@@ -99,14 +112,16 @@ pub fn Results.of(card: Card) -> Results {
 fn match_result(card: Card, game: Match) -> MatchResult {
   standing = game.standing
   (ahead, behind) = if standing.lead < 0 {
-    (game.second, game.first)
+    (game.pairing.second, game.pairing.first)
   } else {
-    (game.first, game.second)
+    (game.pairing.first, game.pairing.second)
   }
 
   MatchResult {
-    player: card.players[ahead].name,
-    opponent: card.players[behind].name,
+    player: card.players[ahead[0]].name,
+    partner: ahead.get(1).map(player => card.players[player].name),
+    opponent: card.players[behind[0]].name,
+    opponents_partner: behind.get(1).map(player => card.players[player].name),
     state: if standing.won_on is not none {
       :won
     } else if standing.holes_left == 0 {

@@ -1,5 +1,5 @@
 import ./model
-import ./samples { Sketch, Stage, finished_card, player }
+import ./samples { Agreement, Sketch, Stage, finished_card, four_ball, listing, player }
 
 test "a finished card has a result for every contest" {
   results = Results.of(finished_card())
@@ -47,7 +47,37 @@ test "each of four players has their own points and place" {
     == [("Di", 1), ("Cy", 2), ("Ann", 3), ("Bob", 4)]
 }
 
-test "the results agree with a plain model of the spec" (sketch: Sketch) {
+test "the results agree with a plain model of the spec" (sketch: Sketch, agreement: Agreement) {
   card = sketch.card(each(2, 3, 4), each(Stage.all))
   expect Results.of(card) == model.results(card)
+  expect Results.of(agreement.on(card)) == model.results(agreement.on(card))
+}
+
+// Lists each match result's names, with the holes up and the holes left.
+fn margins(card: Card) -> List<(Text, Int, Int)> {
+  Results.of(card).matches.map(row => {
+    names: List<Text?> = [row.player, row.partner, "v", row.opponent, row.opponents_partner]
+    (names.filter_map(name => name).join(" "), row.holes_up, row.holes_left)
+  })
+}
+
+test "a side's best score counts, even if its other player picks up" {
+  card = four_ball(listing(each("1+2 v 3+4", "3+4 v 1+2")))
+  expect margins(card) == [("Ann Bob v Cy Di", 2, 1)]
+
+  results = Results.of(card)
+  expect results.matches[0].state is :won and results.stroke_play.all(row => row.total is none)
+  expect results.skins.map(row => (row.player, row.points))
+    == [("Cy", 2), ("Ann", 1), ("Bob", 1), ("Di", 0)]
+}
+
+test "a hole counts in a match once all of that match's players have finished it" {
+  players = [
+    player("Ann", 0, "4 _ _ _"),
+    player("Bob", 0, "6 _ _ _"),
+    player("Cy", 0, "5 _ _ _"),
+    player("Di", 0, "_ _ _ _"),
+  ]
+  expect margins(Card.new([1, 2, 3, 4], players, listing("1+2v3+4, 3v1")))
+    == [("Ann Bob v Cy Di", 0, 4), ("Ann v Cy", 1, 3)]
 }

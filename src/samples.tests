@@ -1,7 +1,9 @@
 // Cards for the tests of several modules.
 import ./card { Card, Player }
 import ./handicap { Handicap, Rank }
+import ./pairing { Pairing }
 import ./score { Gross, Score }
+import ./terms { Terms }
 
 // Reads scores such as "4 5 X _", where X is a pick-up and _ is a blank.
 pub fn scores(text: Str) -> List<Score> {
@@ -26,6 +28,19 @@ pub fn finished_card() -> Card {
     [2, 4, 1, 3],
     [player("Ann", 0, "4 4 3 5"), player("Bob", 2, "5 5 5 3"), player("Cy", 5, "6 X 6 4")],
   )
+}
+
+pub fn listing(matches: Str) -> Terms { Terms { pairings: pairing.parse(matches) } }
+
+// The best scores of Ann and Bob are 4 4 X 5, and those of Cy and Di are 5 5 X 4.
+pub fn four_ball(terms: Terms) -> Card {
+  players = [
+    player("Ann", 0, "4 X X 5"),
+    player("Bob", 0, "6 4 X 5"),
+    player("Cy", 0, "5 5 X 4"),
+    player("Di", 0, "5 5 X 6"),
+  ]
+  Card.new([1, 2, 3, 4], players, terms)
 }
 
 // The scores are close together, so that ties are common.
@@ -74,4 +89,24 @@ pub fn Sketch.card(self, player_count: Int, stage: Stage) -> Card {
   })
 
   Card.new(ranks, players)
+}
+
+// All 21 matches that four players can have, with their sides and partners in mixed order.
+pub const every_match = [
+  "1v2, 3v1, 1v4, 2v3, 4v2, 3v4, 1+2v3+4, 4+2v3+1, 1+4v3+2",
+  "1v2+3, 4+2v1, 1v4+3, 3+1v2, 2v1+4, 3+4v2, 3v2+1, 1+4v3, 3v2+4, 1+2v4, 4v1+3, 3+2v4",
+].join(", ")
+
+pub type Picks = List<u8> where it.size <= 6
+
+// What a test generates to get valid terms. `picks` choose among the matches that can be played.
+pub data Agreement { picks: Picks }
+
+// Returns the same card with these terms.
+pub fn Agreement.on(self, card: Card) -> Card {
+  playable = pairing.parse(every_match)
+    .filter(game => (game.first + game.second).all(row => row < card.players.size))
+  var pairings = List<Pairing>()
+  for pick in @picks { pairings.push_unique(playable[pick % playable.size]) }
+  Card.new(card.ranks, card.players, Terms { pairings })
 }
