@@ -157,7 +157,11 @@ pub fn Card.round(self, player: Size) -> List<Entry> {
   claim result == @entries_of(player)
   claim result.sum(entry => entry.allowance) == @players[player].handicap
 
-  allowances = allot(@players[player].handicap, @ranks)
+  @round_off(player, @players[player].handicap)
+}
+
+fn Card.round_off(self, player: Size, handicap: Int) -> List<Entry> {
+  allowances = allot(handicap, @ranks)
   var round = List<Entry>()
   for hole, allowance in allowances {
     round.push(Entry { score: @players[player].scores[hole], allowance })
@@ -197,16 +201,76 @@ pub fn Card.pairings(self) -> List<Pairing> {
   if @terms.pairings.is_empty() { every_pair(@players.size) } else { @terms.pairings }
 }
 
+// What each of a match's players gives up from their own handicap.
+spec fn Card.deduction(self, pairing: Pairing) -> Int {
+  require pairing.is_playable(@players.size)
+
+  if not @terms.is_off_the_lowest { return 0 }
+  (us, them) = (pairing.first, pairing.second)
+  min(
+    min(@players[us[0]].handicap, @players[us[us.size - 1]].handicap),
+    min(@players[them[0]].handicap, @players[them[them.size - 1]].handicap),
+  )
+}
+
+// Returns a player's handicap for a match, or none if they aren't in it.
+pub fn Card.handicap_in(self, pairing: Pairing, player: Size) -> Int? {
+  require player < @players.size
+  claim (result is not none) == pairing.has(player)
+  claim if pairing.is_playable(@players.size) and result is some(handicap) {
+    handicap == @players[player].handicap - @deduction(pairing)
+  }
+
+  // Off the lowest, nobody gives strokes back.
+  claim if @terms.is_off_the_lowest and result is some(handicap) { handicap >= 0 }
+
+  if not pairing.has(player) { return none }
+  own = Int(@players[player].handicap)
+  if not @terms.is_off_the_lowest { return own }
+  handicaps = (pairing.first + pairing.second).map(each => @players[each].handicap)
+  own - (handicaps.min() else panic("this player is in the match"))
+}
+
+// What one of a match's players scored on a hole, with the strokes that they get in that match.
+spec fn Card.entry_in(self, pairing: Pairing, player: Int, hole: Int) -> Entry {
+  require pairing.is_playable(@players.size)
+  require 0 <= player < @players.size and 0 <= hole < @ranks.size
+
+  golfer = @players[player]
+  allowance = strokes_on(golfer.handicap - @deduction(pairing), @ranks, hole)
+  Entry { score: golfer.scores[hole], allowance }
+}
+
+// Returns a player's scores, each with the strokes that they get on that hole in this match.
+pub fn Card.round_in(self, pairing: Pairing, player: Size) -> List<Entry> {
+  require player < @players.size
+  claim result.size == @ranks.size
+  claim if pairing.is_playable(@players.size) and pairing.has(player) {
+    every hole, entry in result { entry == @entry_in(pairing, player, hole) }
+  }
+
+  // My strokes add up to my handicap for the match, and I have none in anyone else's.
+  claim if @handicap_in(pairing, player) is some(handicap) {
+    result.sum(entry => entry.allowance) == handicap
+  } else {
+    every entry in result { entry.allowance == 0 }
+  }
+
+  @round_off(player, @handicap_in(pairing, player) else 0)
+}
+
 pub data Match { pairing: Pairing, standing: match_play.Standing }
 
 // One of us beats every opponent.
-spec fn Card.wins_hole(self, us: Side, them: Side, hole: Int) -> Bool {
-  require 0 <= hole < @ranks.size
+spec fn Card.wins_hole(self, pairing: Pairing, us: Side, them: Side, hole: Int) -> Bool {
+  require pairing.is_playable(@players.size) and 0 <= hole < @ranks.size
   require every player in us { player < @players.size }
   require every player in them { player < @players.size }
 
   any player in us {
-    every opponent in them { is_better(@entry(player, hole), @entry(opponent, hole)) }
+    every opponent in them {
+      is_better(@entry_in(pairing, player, hole), @entry_in(pairing, opponent, hole))
+    }
   }
 }
 
@@ -217,9 +281,9 @@ spec fn Card.outcome(self, pairing: Pairing, hole: Int) -> match_play.Outcome {
   if pairing.first.any(player => @players[player].scores[hole] is :blank)
       or pairing.second.any(player => @players[player].scores[hole] is :blank) {
     :unplayed
-  } else if @wins_hole(pairing.first, pairing.second, hole) {
+  } else if @wins_hole(pairing, pairing.first, pairing.second, hole) {
     :won
-  } else if @wins_hole(pairing.second, pairing.first, hole) {
+  } else if @wins_hole(pairing, pairing.second, pairing.first, hole) {
     :lost
   } else {
     :halved
@@ -233,10 +297,10 @@ spec fn Card.outcomes(self, pairing: Pairing) -> [match_play.Outcome] {
 }
 
 // Returns the entry that counts for a side on each hole.
-fn Card.side_round(self, side: Side) -> List<Entry> {
-  round = @round(side[0])
+fn Card.side_round(self, pairing: Pairing, side: Side) -> List<Entry> {
+  round = @round_in(pairing, side[0])
   if side.size == 1 { return round }
-  partners = @round(side[1])
+  partners = @round_in(pairing, side[1])
   List.filled_by(round.size, hole => match_play.better_ball(round[hole], partners[hole]))
 }
 
@@ -245,7 +309,7 @@ fn Card.play(self, pairing: Pairing) -> List<match_play.Outcome> {
   proved require pairing.is_playable(@players.size)
   claim result == @outcomes(pairing)
 
-  (first, second) = (@side_round(pairing.first), @side_round(pairing.second))
+  (first, second) = (@side_round(pairing, pairing.first), @side_round(pairing, pairing.second))
   List.filled_by(@ranks.size, hole => match_play.outcome(first[hole], second[hole]))
 }
 

@@ -81,5 +81,21 @@ test "agreed matches follow the model, and leave the other contests alone" (
   usual = sketch.card(each(2, 3, 4), each(Stage.all))
   card = agreement.on(usual)
   expect card.matches() == model.matches(card)
+  for game in card.pairings() {
+    for row, golfer in model.players_for(card, game) {
+      expect card.round_in(game, row).map(entry => entry.allowance)
+        == model.strokes(golfer, card.ranks)
+    }
+  }
+
   expect card.totals() == usual.totals() and card.skins() == usual.skins()
+}
+
+test "off the lowest, a plus handicap adds to the other player's" {
+  (low, high, gap) = each((-2, 10, 12), (i32.min_value(), i32.max_value(), 4_294_967_295))
+  players = [player("Ann", low, "4 4"), player("Bob", high, "4 4")]
+  card = Card.new([1, 2], players, Terms { is_off_the_lowest: true })
+  game = card.matches()[0]
+  expect card.handicap_in(game.pairing, 0) == 0 and card.handicap_in(game.pairing, 1) == gap
+  expect game.standing.lead == -2
 }

@@ -14,16 +14,16 @@ pub spec fn is_harder(ranks: [Rank], hole: Int, other: Int) -> Bool {
 }
 
 // The strokes that a player is due on one hole, which the card's claims are stated in.
-pub spec fn strokes_on(handicap: Handicap, ranks: [Rank], hole: Int) -> Int {
+pub spec fn strokes_on(handicap: Int, ranks: [Rank], hole: Int) -> Int {
   if ranks.is_empty() { return 0 }
   harder = range_list(0, ranks.size).count(other => is_harder(ranks, other, hole))
-  Int(handicap).floor_div(ranks.size) + Int(harder < Int(handicap).floor_mod(ranks.size))
+  handicap.floor_div(ranks.size) + Int(harder < handicap.floor_mod(ranks.size))
 }
 
 // Returns the strokes that a player gets on each hole. Every hole gets an equal share, and what's
 // left over goes to the hardest. The share is rounded down, so a plus handicap gives its strokes
-// back on the easiest holes.
-pub fn allot(handicap: Handicap, ranks: [Rank]) -> List<Int> {
+// back on the easiest holes. It takes an Int, as the gap between two handicaps may not fit in one.
+pub fn allot(handicap: Int, ranks: [Rank]) -> List<Int> {
   require not ranks.is_empty()
   claim result.size == ranks.size
   claim every hole, due in result { due == strokes_on(handicap, ranks, hole) }
@@ -41,8 +41,8 @@ pub fn allot(handicap: Handicap, ranks: [Rank]) -> List<Int> {
     every b in result { a <= b + 1 }
   }
 
-  share = Int(handicap).floor_div(ranks.size)
-  left_over = Int(handicap).floor_mod(ranks.size)
+  share = handicap.floor_div(ranks.size)
+  left_over = handicap.floor_mod(ranks.size)
   hardest_first = List.filled_by(ranks.size, hole => hole).sorted_by(hole => ranks[hole])
 
   // A hole's place in that order is the number of holes that are harder.

@@ -23,9 +23,11 @@ pub fn strokes(golfer: Player, ranks: [Rank]) -> List<Int> {
 const picked_up_net = 1000
 
 // Returns each player's adjusted scores. A blank box has none.
-fn nets(card: Card) -> List<List<Int?>> {
-  card.players.map(golfer => {
-    dealt = strokes(golfer, card.ranks)
+fn nets(card: Card) -> List<List<Int?>> { nets_of(card.players, card.ranks) }
+
+fn nets_of(players: [Player], ranks: [Rank]) -> List<List<Int?>> {
+  players.map(golfer => {
+    dealt = strokes(golfer, ranks)
     List.filled_by(dealt.size, hole => match golfer.scores[hole] {
       :blank => none
       :picked_up => some(picked_up_net)
@@ -55,6 +57,19 @@ pub fn pairings(card: Card) -> List<Pairing> {
     .map(((first, second)) => Pairing { first: [first], second: [second] })
 }
 
+// Returns the card's players with their handicaps for one match. Those outside it have 0.
+pub fn players_for(card: Card, pairing: Pairing) -> List<Player> {
+  rows = pairing.first + pairing.second
+  lowest = rows.map(row => card.players[row].handicap).sorted()[0]
+  var players = card.players
+  for row, edit golfer in players {
+    if card.terms.is_off_the_lowest { golfer.handicap -= lowest }
+    if not rows.has(row) { golfer.handicap = 0 }
+  }
+
+  players
+}
+
 // Returns a side's best adjusted score on a hole, once all its players have finished it.
 fn side_net(adjusted: [List<Int?>], side: Side, hole: Size) -> Int? {
   finished = side.filter_map(row => adjusted[row][hole])
@@ -62,7 +77,7 @@ fn side_net(adjusted: [List<Int?>], side: Side, hole: Size) -> Int? {
 }
 
 fn standing(card: Card, pairing: Pairing) -> Standing {
-  adjusted = nets(card)
+  adjusted = nets_of(players_for(card, pairing), card.ranks)
   var now = Standing { lead: 0, holes_left: card.ranks.size, won_on: none }
   for hole in 0..card.ranks.size {
     if now.won_on is none

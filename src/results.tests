@@ -1,5 +1,6 @@
 import ./model
 import ./samples { Agreement, Sketch, Stage, finished_card, four_ball, listing, player }
+import ./terms { Terms }
 
 test "a finished card has a result for every contest" {
   results = Results.of(finished_card())
@@ -80,4 +81,16 @@ test "a hole counts in a match once all of that match's players have finished it
   ]
   expect margins(Card.new([1, 2, 3, 4], players, listing("1+2v3+4, 3v1")))
     == [("Ann Bob v Cy Di", 0, 4), ("Ann v Cy", 1, 3)]
+}
+
+test "playing off the lowest can change a match, but not the other contests" {
+  (is_off_the_lowest, holes_up) = each((false, 1), (true, 0))
+  players = [player("Ann", 1, "4 4 4"), player("Bob", 2, "4 6 4")]
+  card = Card.new([1, 2, 3], players, Terms { is_off_the_lowest })
+  expect margins(card) == [("Ann v Bob", holes_up, 0)]
+
+  results = Results.of(card)
+  expect results.stroke_play.map(row => (row.player, row.total?.net)) == [("Ann", 11), ("Bob", 12)]
+  expect results.skins[0] == SkinsResult { player: "Ann", points: 2 }
+  expect results.unclaimed_skins == 1
 }

@@ -100,7 +100,7 @@ pub const every_match = [
 pub type Picks = List<u8> where it.size <= 6
 
 // What a test generates to get valid terms. `picks` choose among the matches that can be played.
-pub data Agreement { picks: Picks }
+pub data Agreement { picks: Picks, is_off_the_lowest: Bool }
 
 // Returns the same card with these terms.
 pub fn Agreement.on(self, card: Card) -> Card {
@@ -108,5 +108,5 @@ pub fn Agreement.on(self, card: Card) -> Card {
     .filter(game => (game.first + game.second).all(row => row < card.players.size))
   var pairings = List<Pairing>()
   for pick in @picks { pairings.push_unique(playable[pick % playable.size]) }
-  Card.new(card.ranks, card.players, Terms { pairings })
+  Card.new(card.ranks, card.players, Terms { pairings, is_off_the_lowest: @is_off_the_lowest })
 }
