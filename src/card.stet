@@ -7,7 +7,7 @@ import ./pairing { Pairing, Side, every_pair, is_every_pair }
 import ./score { Entry, Score, is_better }
 import ./skins { Skins }
 import ./stroke_play
-import ./terms { Terms }
+import ./terms { Part, Terms }
 
 pub const min_players = 2
 pub const max_players = 4
@@ -33,6 +33,7 @@ pub type Card {
     }
   }
   claim pairing.is_valid(@terms.pairings, @players.size)
+  claim if @terms.has_front_and_back { @ranks.size > 1 }
 
 // Why a course, some players and their terms don't make a card.
 pub type Invalid =
@@ -43,6 +44,7 @@ pub type Invalid =
   | repeated_name(Text)
   | wrong_score_count(Text)
   | matches(pairing.Problem)
+  | no_back
 
 pub Invalid is Shown {
   fn text(self) -> Text {
@@ -54,6 +56,7 @@ pub Invalid is Shown {
       :repeated_name(name) => "Two players are named {name}."
       :wrong_score_count(name) => "{name} doesn't have one box for each hole."
       :matches(problem) => "{problem}"
+      :no_back => "A course of one hole has no front and back."
     }
   }
 }
@@ -72,6 +75,7 @@ spec fn makes_a_card(ranks: [Rank], players: [Player], terms: Terms) -> Bool {
         }
     }
     and pairing.is_valid(terms.pairings, players.size)
+    and (ranks.size > 1 or not terms.has_front_and_back)
 }
 
 pub fn Card.new(
@@ -101,6 +105,7 @@ pub fn Card.new(
   }
 
   pairing.check(terms.pairings, players.size) catch problem { fail Invalid.matches(problem) }
+  if terms.has_front_and_back and ranks.size == 1 { fail Invalid.no_back }
   Card { ranks, players, terms }
 }
 
@@ -259,7 +264,8 @@ pub fn Card.round_in(self, pairing: Pairing, player: Size) -> List<Entry> {
   @round_off(player, @handicap_in(pairing, player) else 0)
 }
 
-pub data Match { pairing: Pairing, standing: match_play.Standing }
+// How a match stands on one part of the course.
+pub data Match { pairing: Pairing, part: Part, standing: match_play.Standing }
 
 // One of us beats every opponent.
 spec fn Card.wins_hole(self, pairing: Pairing, us: Side, them: Side, hole: Int) -> Bool {
@@ -313,10 +319,18 @@ fn Card.play(self, pairing: Pairing) -> List<match_play.Outcome> {
   List.filled_by(@ranks.size, hole => match_play.outcome(first[hole], second[hole]))
 }
 
+// Returns each match's parts, in order.
 pub fn Card.matches(self) -> List<Match> {
-  claim result.map(game => game.pairing) == @pairings()
+  spec parts = @terms.parts()
+  claim result.size == @pairings().size * parts.size
+  claim every at, game in result {
+    game.pairing == @pairings()[at / parts.size] and game.part == parts[at % parts.size]
+  }
+
+  // Each part is scored from its own holes alone, with the strokes that fall on them.
   claim every game in result {
-    game.standing == match_play.standing(@outcomes(game.pairing))
+    (first, end) = game.part.holes(@ranks.size)
+    game.standing == match_play.standing(@outcomes(game.pairing)[first..end])
   }
 
   claim every game in result {
@@ -330,7 +344,16 @@ pub fn Card.matches(self) -> List<Match> {
     }
   }
 
-  @pairings().map(pairing => Match { pairing, standing: match_play.standing(@play(pairing)) })
+  var matches = List<Match>()
+  for pairing in @pairings() {
+    holes = @play(pairing)
+    for part in @terms.parts() {
+      (first, end) = part.holes(@ranks.size)
+      matches.push(Match { pairing, part, standing: match_play.standing(holes[first..end]) })
+    }
+  }
+
+  matches
 }
 
 pub spec fn Card.entries_on(self, hole: Int) -> [Entry] {

@@ -99,3 +99,8 @@ test "off the lowest, a plus handicap adds to the other player's" {
   expect card.handicap_in(game.pairing, 0) == 0 and card.handicap_in(game.pairing, 1) == gap
   expect game.standing.lead == -2
 }
+
+test "a course of one hole has no front and back" {
+  players = [player("Ann", 0, "_"), player("Bob", 0, "_")]
+  expect Card.new([1], players, Terms { has_front_and_back: true }) fails Invalid.no_back
+}

@@ -7,6 +7,7 @@ import ./pairing { Pairing, Side }
 import ./results { MatchResult, Results, SkinsResult, StrokeResult }
 import ./skins { Prize, Skins }
 import ./stroke_play { Total }
+import ./terms { Part, Terms }
 
 // Deals out the strokes one at a time: from the hardest hole, or back from the easiest.
 pub fn strokes(golfer: Player, ranks: [Rank]) -> List<Int> {
@@ -76,16 +77,19 @@ fn side_net(adjusted: [List<Int?>], side: Side, hole: Size) -> Int? {
   if finished.size == side.size { finished.min() } else { none }
 }
 
-fn standing(card: Card, pairing: Pairing) -> Standing {
+fn standing(card: Card, pairing: Pairing, part: Part) -> Standing {
   adjusted = nets_of(players_for(card, pairing), card.ranks)
-  var now = Standing { lead: 0, holes_left: card.ranks.size, won_on: none }
-  for hole in 0..card.ranks.size {
+  holes = List
+    .filled_by(card.ranks.size, hole => hole)
+    .filter(hole => part is :overall or (part is :front) == (2 * hole < card.ranks.size))
+  var now = Standing { lead: 0, holes_left: holes.size, won_on: none }
+  for at, hole in holes {
     if now.won_on is none
         and side_net(adjusted, pairing.first, hole) is some(our_net)
         and side_net(adjusted, pairing.second, hole) is some(their_net) {
       now.lead += (their_net - our_net).sign()
       now.holes_left -= 1
-      if now.lead.abs() > now.holes_left { now.won_on = hole }
+      if now.lead.abs() > now.holes_left { now.won_on = at }
     }
   }
 
@@ -93,7 +97,15 @@ fn standing(card: Card, pairing: Pairing) -> Standing {
 }
 
 pub fn matches(card: Card) -> List<Match> {
-  pairings(card).map(pairing => Match { pairing, standing: standing(card, pairing) })
+  parts: List<Part> = if card.terms.has_front_and_back {
+    [:front, :back, :overall]
+  } else {
+    [:overall]
+  }
+
+  pairings(card).flat_map(pairing => {
+    parts.map(part => Match { pairing, part, standing: standing(card, pairing, part) })
+  })
 }
 
 pub fn skins(card: Card) -> Skins {
@@ -142,6 +154,7 @@ fn match_result(card: Card, game: Match) -> MatchResult {
     partner: ours.get(1),
     opponent: theirs[0],
     opponents_partner: theirs.get(1),
+    part: if card.terms == Terms {} { none } else { game.part },
     state: :playing,
     holes_up: max(lead, -lead),
     holes_left,

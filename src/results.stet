@@ -2,6 +2,7 @@
 import ./card { Card, Match }
 import ./pairing { Side }
 import ./stroke_play { Total }
+import ./terms { Part }
 
 // An incomplete total is none. Nobody has a place until the card is finished, since totals over
 // different holes can't be compared.
@@ -15,6 +16,8 @@ pub data MatchResult {
   partner: Text? = none,
   opponent: Text,
   opponents_partner: Text? = none,
+  // This is none with the default terms, whose saved results have only the other fields.
+  part: Part? = none,
   state: MatchState,
   holes_up: Int,
   holes_left: Int,
@@ -50,7 +53,9 @@ spec fn is_match_result_of(row: MatchResult, card: Card, game: Match) -> Bool {
       and row.holes_up == -lead
   }
 
-  is_named_in_order and row.holes_left == game.standing.holes_left
+  is_named_in_order
+    and row.holes_left == game.standing.holes_left
+    and if card.terms.are_default() { row.part is none } else { row.part == game.part }
 }
 
 pub fn Results.of(card: Card) -> Results {
@@ -122,6 +127,7 @@ fn match_result(card: Card, game: Match) -> MatchResult {
     partner: ahead.get(1).map(player => card.players[player].name),
     opponent: card.players[behind[0]].name,
     opponents_partner: behind.get(1).map(player => card.players[player].name),
+    part: if card.terms.are_default() { none } else { game.part },
     state: if standing.won_on is not none {
       :won
     } else if standing.holes_left == 0 {

@@ -1,5 +1,5 @@
 import ./model
-import ./samples { Agreement, Sketch, Stage, finished_card, four_ball, listing, player }
+import ./samples { Agreement, Sketch, Stage, comeback, finished_card, four_ball, listing, player }
 import ./terms { Terms }
 
 test "a finished card has a result for every contest" {
@@ -93,4 +93,19 @@ test "playing off the lowest can change a match, but not the other contests" {
   expect results.stroke_play.map(row => (row.player, row.total?.net)) == [("Ann", 11), ("Bob", 12)]
   expect results.skins[0] == SkinsResult { player: "Ann", points: 2 }
   expect results.unclaimed_skins == 1
+}
+
+test "the back goes on after the overall is won" {
+  expect margins(comeback()) == [("Ann v Bob", 5, 4), ("Bob v Ann", 4, 3), ("Ann v Bob", 10, 8)]
+  expect Results.of(comeback()).matches.map(row => (row.part, row.state))
+    == [(:front, :won), (:back, :won), (:overall, :won)]
+}
+
+test "the front has the odd hole, and strokes stay where they fall on the whole card" {
+  players = [player("Ann", 0, "4 4 4 4 4"), player("Bob", 2, "4 4 4 4 4")]
+  var card = Card.new([4, 5, 3, 1, 2], players, Terms { has_front_and_back: true })
+  expect margins(card) == [("Ann v Bob", 0, 0), ("Bob v Ann", 2, 0), ("Bob v Ann", 2, 0)]
+
+  card.write(0, 2, :blank)
+  expect margins(card)[..2] == [("Ann v Bob", 0, 1), ("Bob v Ann", 2, 0)]
 }

@@ -43,6 +43,12 @@ pub fn four_ball(terms: Terms) -> Card {
   Card.new([1, 2, 3, 4], players, terms)
 }
 
+// Ann wins the first ten holes of 18, and Bob wins the rest.
+pub fn comeback() -> Card {
+  players = [player("Ann", 0, "4 ".repeat(18)), player("Bob", 0, "5 ".repeat(10) + "3 ".repeat(8))]
+  Card.new(List.filled_by(18, at => Rank(at + 1)), players, Terms { has_front_and_back: true })
+}
+
 // The scores are close together, so that ties are common.
 pub table Box | score: Score {
   three       | :holed(3)
@@ -100,13 +106,19 @@ pub const every_match = [
 pub type Picks = List<u8> where it.size <= 6
 
 // What a test generates to get valid terms. `picks` choose among the matches that can be played.
-pub data Agreement { picks: Picks, is_off_the_lowest: Bool }
+pub data Agreement { picks: Picks, is_off_the_lowest: Bool, has_front_and_back: Bool }
 
-// Returns the same card with these terms.
+// Returns the same card with these terms, except that one hole can't have a front and a back.
 pub fn Agreement.on(self, card: Card) -> Card {
   playable = pairing.parse(every_match)
     .filter(game => (game.first + game.second).all(row => row < card.players.size))
   var pairings = List<Pairing>()
   for pick in @picks { pairings.push_unique(playable[pick % playable.size]) }
-  Card.new(card.ranks, card.players, Terms { pairings, is_off_the_lowest: @is_off_the_lowest })
+  terms = Terms {
+    pairings,
+    is_off_the_lowest: @is_off_the_lowest,
+    has_front_and_back: @has_front_and_back and card.ranks.size > 1,
+  }
+
+  Card.new(card.ranks, card.players, terms)
 }
