@@ -3,11 +3,33 @@ import io
 import json { Json }
 import ./card { Card, Player }
 import ./handicap { Rank }
+import ./pairing
 import ./results { Results }
+import ./terms { Terms }
+
+// The card's terms as the form shows them, so `matches` is a list such as "1+2 v 3+4".
+data Choices { matches: Text = "", off_the_lowest: Bool = false, front_and_back: Bool = false }
+
+fn Choices.of(terms: Terms) -> Choices {
+  Choices {
+    matches: pairing.to_text(terms.pairings),
+    off_the_lowest: terms.is_off_the_lowest,
+    front_and_back: terms.has_front_and_back,
+  }
+}
+
+fn Choices.to_terms(self) -> Terms {
+  Terms {
+    pairings: pairing.parse(@matches),
+    is_off_the_lowest: @off_the_lowest,
+    has_front_and_back: @front_and_back,
+  }
+}
 
 // `results` is there once the card is finished. It's for people and other programs to read: this
-// one always works them out again from the scores.
-data Saved { ranks: List<Rank>, players: List<Player>, results: Results? }
+// one always works them out again from the scores. The default choices are left out, so that an
+// older card's file is still just what this would write.
+data Saved { ranks: List<Rank>, players: List<Player>, choices: Choices? = none, results: Results? }
 
 Saved is Json { is_saved = true }
 
@@ -16,12 +38,15 @@ const save_wait = 1s
 
 pub fn to_json(card: Card) -> Text {
   results = if card.is_finished() { Results.of(card) } else { none }
-  json.pretty(json.encode(Saved { ranks: card.ranks, players: card.players, results })) + "\n"
+  choices = if card.terms.are_default() { none } else { Choices.of(card.terms) }
+  saved = Saved { ranks: card.ranks, players: card.players, choices, results }
+  json.pretty(json.encode(saved)) + "\n"
 }
 
 fn from_json(contents: [u8]) -> Card {
   saved = json.decode_saved<Saved>(contents)
-  Card.new(saved.ranks, saved.players)
+  choices = saved.choices else Choices {}
+  Card.new(saved.ranks, saved.players, choices.to_terms())
 }
 
 pub type CardFile {

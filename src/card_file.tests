@@ -2,7 +2,7 @@ import system { FakeDisk }
 import ./card { Invalid }
 import ./score { Gross, Score }
 import ./model
-import ./samples { Sketch, Stage, finished_card, player }
+import ./samples { Agreement, Sketch, Stage, comeback, finished_card, four_ball, listing, player }
 
 with Fs, Disk, FileInfo, FileControl = FakeDisk.new()
 
@@ -55,6 +55,55 @@ test "an edited file has to follow the card's rules" {
   expect from_json(saved.replace(`"Bob"`, `"Ann"`)) fails Invalid.repeated_name("Ann")
   expect from_json(saved.replace(`"picked_up",`, "")) fails Invalid.wrong_score_count("Cy")
   expect from_json(saved.replace(`"holed": 3`, `"holed": 0`)) fails json.Error { .. }
+}
+
+test "a card is saved with its choices, and each result with its sides and its part" {
+  saved = to_json(four_ball(Terms { ..listing("3+4v1+2"), is_off_the_lowest: true }))
+  compact = saved.words().list().join("")
+  expect compact.contains(
+    `"choices":{"matches":"3+4v1+2","off_the_lowest":true,"front_and_back":false}`
+  )
+  expect compact.contains(
+    `"matches":[{"player":"Ann","partner":"Bob","opponent":"Cy","opponents_partner":"Di",`
+      + `"part":"overall","state":"won","holes_up":2,"holes_left":1}]`
+  )
+}
+
+test "the front, the back and the overall are saved, and the card reopens with its choices" {
+  var file = CardFile.open("round.json")
+  file.save("round.json", comeback())
+  results = json.decode<Saved>(io.read("round.json")).results else panic("it has no results")
+  expect results.matches.map(row => (row.part, row.player, row.holes_up, row.holes_left))
+    == [(:front, "Ann", 5, 4), (:back, "Bob", 4, 3), (:overall, "Ann", 10, 8)]
+  expect CardFile.open("round.json").holds(comeback())
+}
+
+test "any choices read back, and are saved with the model's results" (
+  sketch: Sketch,
+  agreement: Agreement,
+) {
+  card = agreement.on(sketch.card(each(2, 3, 4), :finished))
+  expect from_json(to_json(card)) == card
+  expect json.decode<Saved>(to_json(card)).results == model.results(card)
+}
+
+// Returns a file for one hole and two players, with this after its players.
+fn small_file(rest: Str) -> Text {
+  ann = `{"name":"Ann","handicap":0,"scores":["blank"]}`
+  "\{\"ranks\":[1],\"players\":[{ann},{ann.replace("Ann", "Bob")}]{rest}}"
+}
+
+expect from_json(small_file("")).terms == Terms {}
+
+test "a file with choices that the form would refuse is refused" {
+  expect from_json(small_file(`,"choices":{"matches":"1v"}`)) fails pairing.Problem.not_a_match(
+    "1v"
+  )
+  expect from_json(small_file(`,"choices":{"off_the_lowest":"maybe"}`)) fails json.Error { .. }
+  expect from_json(small_file(`,"choices":{"front_and_back":true}`)) fails Invalid.no_back
+
+  matches = each("1v3", "1v1", "1+2+1v2", "1v2, 2v1")
+  expect from_json(small_file(",\"choices\":\{\"matches\":\"{matches}\"}")) fails Invalid.matches(_)
 }
 
 test "a save that failed is made good by the next" {
