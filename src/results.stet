@@ -23,6 +23,15 @@ pub data MatchResult {
   holes_left: Int,
 }
 
+// Returns the names on each side, with any that's ahead first.
+pub fn MatchResult.sides(self) -> (List<Text>, List<Text>) {
+  (side_names(@player, @partner), side_names(@opponent, @opponents_partner))
+}
+
+fn side_names(player: Text, partner: Text?) -> List<Text> {
+  if partner is some(name) { [player, name] } else { [player] }
+}
+
 pub data SkinsResult { player: Text, points: Int }
 
 pub data Results {

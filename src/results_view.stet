@@ -7,6 +7,9 @@ import ./results { MatchResult, Results, StrokeResult }
 
 const winning = Style { color: :green, bold: true }
 
+// The columns or rows that a panel takes for its two edges.
+const borders = 2
+
 pub fn show(card: Card) {
   results = Results.of(card)
   ui.row(height: :fill, () => {
@@ -15,11 +18,10 @@ pub fn show(card: Card) {
       width: :weighted(24),
       () => for row in results.stroke_play { stroke_line(card, row) },
     )
-    ui.panel(
-      "Matches",
-      width: :weighted(38),
-      () => for row in results.matches { match_line(card, row) },
-    )
+    ui.with_size(width: :weighted(38), (columns, rows) => {
+      matches_panel(card, results.matches, max(columns - borders, 0), max(rows - borders, 0))
+    })
+
     ui.panel("Skins", width: :weighted(18), () => skins_lines(card, results))
   })
 }
@@ -46,24 +48,70 @@ fn stroke_line(card: Card, row: StrokeResult) {
   player_line(card, row.player, "net {total.net}", style, prefix: "{place}. ")
 }
 
-fn match_line(card: Card, row: MatchResult) {
+// A match's result, in words. If `is_wrapped`, the standing has a row of its own.
+data MatchLine { sides: Text, standing: Text, is_wrapped: Bool, style: Style }
+
+fn MatchLine.height(self) -> Int {
+  if @is_wrapped { 2 } else { 1 }
+}
+
+fn match_line(card: Card, row: MatchResult, columns: Size) -> MatchLine {
   (verb, score) = match row.state {
     :won if row.holes_left == 0 => ("beat", "{row.holes_up} up")
     :won => ("beat", "{row.holes_up} & {row.holes_left}")
     :halved => ("tied", "halved")
     :playing if row.holes_up == 0 => ("v", "level, {row.holes_left} left")
-    :playing => ("leads", "{row.holes_up} up, {row.holes_left} left")
+    :playing => (
+      if row.partner is none { "leads" } else { "lead" },
+      "{row.holes_up} up, {row.holes_left} left",
+    )
   }
 
-  style = if row.state is :won { winning } else { Style {} }
+  standing = if card.terms.has_front_and_back and row.part is some(part) {
+    "{part.name} {score}"
+  } else {
+    score
+  }
 
-  // The two names share the room, so that a long one can't hide the other.
-  ui.with_size(height: :fixed(1), (columns, _) => {
-    room = max(columns - "{verb}{score}".size - 3, 2)
-    player = names.fit(card, row.player, max(room / 2, room - tui.display_width(row.opponent)))
-    opponent = names.fit(card, row.opponent, room - tui.display_width(player))
-    line("{player} {verb} {opponent}", score, style)
-  })
+  // Two names can be cut to fit beside a standing. With a partner or a part there isn't the room.
+  (first, second) = row.sides()
+  can_be_cut = first.size + second.size == 2 and not card.terms.has_front_and_back
+  room_alone = columns - " {verb} ".size
+  room_beside = room_alone - " {standing}".size
+  is_wrapped =
+    not can_be_cut and names.side_width(card, first) + names.side_width(card, second) > room_beside
+  room = if is_wrapped { room_alone } else { room_beside }
+  (ahead, behind) = names.fit_sides(card, first, second, max(room, 2))
+
+  style = if row.state is :won { winning } else { Style {} }
+  MatchLine { sides: "{ahead} {verb} {behind}", standing, is_wrapped, style }
+}
+
+// Returns as many of the first results as fit whole.
+fn fitting(lines: [MatchLine], rows: Size) -> [MatchLine] {
+  var used = 0
+  for at, result in lines {
+    used += result.height()
+    if used > rows { return lines[..at] }
+  }
+
+  lines
+}
+
+// `columns` and `rows` are the room inside the panel.
+fn matches_panel(card: Card, results: [MatchResult], columns: Size, rows: Size) {
+  lines = results.map(row => match_line(card, row, columns))
+  in_view = fitting(lines, rows)
+  hidden = lines.size - in_view.size
+  title = if hidden == 0 { "Matches" } else { "Matches ({hidden} not shown)" }
+  ui.panel(
+    title,
+    height: :fill,
+    () => for result in in_view {
+      if result.is_wrapped { ui.label(result.sides, style: result.style) }
+      line(if result.is_wrapped { "" } else { result.sides }, result.standing, result.style)
+    },
+  )
 }
 
 fn skins_lines(card: Card, results: Results) {

@@ -1,5 +1,9 @@
 import ./model
-import ./samples { Sketch, Stage, finished_card, player }
+import ./card { Player }
+import ./samples {
+  Agreement, Sketch, Stage, comeback, every_match, finished_card, four_ball, listing, player,
+}
+import ./terms { Terms }
 
 fn drawn(card: Card) -> List<Text> {
   var session = ui.Session.new((80, 6))
@@ -93,4 +97,85 @@ test "the panels show the model's results" (sketch: Sketch, stage: Stage) {
   }
 
   expect panel_lines(screen, 2) == skins
+}
+
+// Returns the middle panel's title and lines, in the room that four players leave at 80 by 24.
+fn matches_shown(card: Card) -> (Text, List<Text>) {
+  var session = ui.Session.new((80, 9))
+  screen = session.render((edit provider) => with ui.View = edit provider { show(card) }).text()
+  (screen.lines()[0], panel_lines(screen, 1))
+}
+
+test "a result names both partners" {
+  expect matches_shown(four_ball(listing("3+4v1+2, 4v1+3"))).1
+    == ["Ann+Bob beat Cy+Di 2 & 1", "Ann+Cy beat Di 2 up"]
+}
+
+test "each of three results names its part" {
+  expect matches_shown(comeback()).1
+    == ["Ann beat Bob front 5 & 4", "Bob beat Ann back 4 & 3", "Ann beat Bob overall 10 & 8"]
+}
+
+// Returns a card of 18 holes, on the first of which each player has beaten the ones below.
+fn after_one_hole(golfers: [Str], terms: Terms) -> Card {
+  players =
+    List.filled_by(golfers.size, row => player(golfers[row], 0, "{3 + row}" + " _".repeat(17)))
+  Card.new(comeback().ranks, players, terms)
+}
+
+test "a result that's too long for one row takes two, and the title counts those left out" {
+  terms = Terms { ..listing("3+4v1+2, 1v3"), has_front_and_back: true }
+  (title, lines) = matches_shown(after_one_hole(["Ann", "Bob", "Cy", "Diana"], terms))
+  expect title.contains("Matches (2 not shown")
+  expect lines == [
+    "Ann+Bob lead Cy+Diana",
+    "front 1 up, 8 left",
+    "Cy+Diana v Ann+Bob",
+    "back level, 9 left",
+    "Ann+Bob lead Cy+Diana",
+    "overall 1 up, 17 left",
+    "Ann leads Cy front 1 up, 8 left",
+  ]
+}
+
+test "a name with a + in it isn't taken for two partners" {
+  golfers = ["Ann", "Bob", "Ann+Bob", "Di"]
+  expect matches_shown(after_one_hole(golfers, listing("1+2v4, 3v4"))).1
+    == ["Ann+Bob lead Di 1 up, 17 left", "#3 Ann… leads Di 1 up, 17 left"]
+  expect matches_shown(after_one_hole(golfers, listing("3v4"))).1
+    == ["Ann+Bob leads Di 1 up, 17 left"]
+}
+
+test "four alike names can be told apart in one result" {
+  golfers = ["Christopher Lee", "Christopher Ray", "Christopher Rowe", "Christine Featherstone"]
+  expect matches_shown(after_one_hole(golfers, listing("1+3v2+4"))).1
+    == ["C.L.+#3 Christ… lead #2 Chr…+C.F.", "1 up, 17 left"]
+}
+
+fn agreed_words(card: Card, row: MatchResult) -> Text {
+  player = row.player + (row.partner.map(name => "+{name}") else "")
+  opponent = row.opponent + (row.opponents_partner.map(name => "+{name}") else "")
+  words = match_words(MatchResult { ..row, player, opponent })
+  (sides, some(standing)) = words.cut_text(" {opponent} ") else panic("it has no opponent")
+  part = if card.terms.has_front_and_back and row.part is some(holes) { " {holes}" } else { "" }
+  leaders = if row.partner is none { "{sides}" } else { sides.replace("leads", "lead") }
+  "{leaders} {opponent}{part} {standing}"
+}
+
+test "the panel shows the model's first results whole, and counts the rest" (
+  sketch: Sketch,
+  stage: Stage,
+  agreement: Agreement,
+) {
+  card = agreement.on(sketch.card(each(2, 3, 4), stage))
+  expected = model.results(card).matches.map(row => agreed_words(card, row))
+  (title, lines) = matches_shown(card)
+  count =
+    lines.join(" ").words().list().count(word => word is "v" | "lead" | "leads" | "beat" | "tied")
+  expect count >= min(expected.size, 3) and lines.join(" ") == expected[..count].join(" ")
+  expect if count == expected.size {
+    not title.contains("not shown")
+  } else {
+    title.contains("({expected.size - count} not shown")
+  }
 }
