@@ -1,14 +1,22 @@
-// The form in which the course and the players are entered.
+// The form in which the course, the players and the terms of their matches are entered.
 import unicode
 import ./card { Card, Player, max_players }
 import ./handicap { Handicap, Rank }
+import ./pairing { Pairing, Side }
 import ./score { Score }
+import ./terms { Terms }
 
 // The form doesn't show `scores`. They stay with their row while a card is being corrected.
 pub data Row { name: Text = "", handicap: Text = "", scores: List<Score> = [] }
 
-// A row that's left empty isn't a player.
-pub data Form { ranks: Text = "", rows: List<Row> = List.filled(max_players, Row {}) }
+// A row that's left empty isn't a player. The numbers in `matches` count every row, even so.
+pub data Form {
+  ranks: Text = "",
+  rows: List<Row> = List.filled(max_players, Row {}),
+  matches: Text = "",
+  is_off_the_lowest: Bool = false,
+  has_front_and_back: Bool = false,
+}
 
 // What's wrong with a form, in words for the person who filled it in.
 pub data Mistake { message: Text }
@@ -101,7 +109,39 @@ pub fn Form.of(card: Card) -> Form {
   })
 
   rows.grow_to(max_players, Row {})
-  Form { ranks: card.ranks.map(rank => "{rank}").join(" "), rows }
+  Form {
+    ranks: card.ranks.map(rank => "{rank}").join(" "),
+    rows,
+    matches: pairing.to_text(card.terms.pairings),
+    is_off_the_lowest: card.terms.is_off_the_lowest,
+    has_front_and_back: card.terms.has_front_and_back,
+  }
+}
+
+// The side on the card has the players who are in these rows of the form.
+spec fn Form.is_same_side(self, listed: Side, side: Side, players: [Player]) -> Bool {
+  side.size == listed.size and every at, row in listed {
+    row < @rows.size
+      and side[at] < players.size
+      and players[side[at]].name == unicode.trim(@rows[row].name)
+  }
+}
+
+// Finds the players in these rows on the card, where the empty rows have closed up.
+fn Form.renumber(self, listed: Side, players: [Player]) -> Side {
+  claim if succeeds { @is_same_side(listed, result, players) }
+
+  listed.map(row => {
+    name = @rows.get(row).map(found => unicode.trim(found.name))
+    players.find_where(player => name == player.name) else fail pairing.Problem.no_player(row + 1)
+  })
+}
+
+fn Form.pairings_for(self, players: [Player]) -> List<Pairing> {
+  pairing.parse(@matches).map(listed => Pairing {
+    first: @renumber(listed.first, players),
+    second: @renumber(listed.second, players),
+  })
 }
 
 pub fn Form.to_card(self) -> Card {
@@ -112,7 +152,28 @@ pub fn Form.to_card(self) -> Card {
     }
   }
 
+  // The matches are the listed ones, in order, between the players in those rows.
+  claim if succeeds {
+    listed = pairing.parse(@matches)
+    result.terms.pairings.size == listed.size and every at, game in result.terms.pairings {
+      @is_same_side(listed[at].first, game.first, result.players)
+        and @is_same_side(listed[at].second, game.second, result.players)
+    }
+  }
+
+  claim if succeeds {
+    result.terms.is_off_the_lowest == @is_off_the_lowest
+      and result.terms.has_front_and_back == @has_front_and_back
+  }
+
   ranks = parse_ranks(@ranks)
   players = @rows.filter_map(row => row.to_player(ranks.size))
-  Card.new(ranks, players) catch invalid { fail Mistake { message: "{invalid}" } }
+  pairings = @pairings_for(players) catch problem { fail Mistake { message: "{problem}" } }
+  terms = Terms {
+    pairings,
+    is_off_the_lowest: @is_off_the_lowest,
+    has_front_and_back: @has_front_and_back,
+  }
+
+  Card.new(ranks, players, terms) catch invalid { fail Mistake { message: "{invalid}" } }
 }

@@ -1,4 +1,4 @@
-import ./samples { Sketch, Stage, finished_card, player }
+import ./samples { Agreement, Sketch, Stage, finished_card, four_ball, listing, player }
 
 fn form(ranks: Str, rows: [(Str, Str)]) -> Form {
   Form { ranks, rows: rows.map(((name, handicap)) => Row { name, handicap }) }
@@ -38,9 +38,14 @@ test "a handicap reads back as it's shown" (handicap: Handicap) {
   expect parse_handicap(handicap_text(handicap)) == handicap
 }
 
-test "a form that's submitted as it was opened changes nothing" (sketch: Sketch, stage: Stage) {
+test "a form that's submitted as it was opened changes nothing" (
+  sketch: Sketch,
+  stage: Stage,
+  agreement: Agreement,
+) {
   card = sketch.card(each(2, 3, 4), stage)
   expect Form.of(card).to_card() == card
+  expect Form.of(agreement.on(card)).to_card() == agreement.on(card)
 }
 
 test "correcting a card keeps its scores" {
@@ -68,4 +73,46 @@ test "a hole or a player can be removed only if it has no scores" {
 
   (filled.rows[2].name, filled.rows[2].handicap) = ("", "")
   expect mistake_in(filled).starts_with("That player has scores.")
+}
+
+test "a mistake in the matches is named" {
+  (matches, message) = each(
+    ("1v", `"1v" isn't a match. List them like 1+2 v 3+4, 1v3.`),
+    ("1v2 3v4", `"1v2 3v4" isn't a match. List them like 1+2 v 3+4, 1v3.`),
+    ("12v34", "The list of matches has row 12, which has no player."),
+    ("1v5", "The list of matches has row 5, which has no player."),
+    ("1+2+3v4", "A side is one or two players, but match 1 has more."),
+    ("1v1", "Match 1 has the same player twice."),
+    ("1+2v2+3", "Match 1 has the same player twice."),
+    ("1v2, 2v1", "Match 2 is the same as match 1."),
+    ("1+2v3+4, 4+3v2+1", "Match 2 is the same as match 1."),
+  )
+  expect mistake_in(Form { ..Form.of(four_ball(Terms {})), matches }) == message
+}
+
+expect mistake_in(Form { ..Form.of(finished_card()), matches: "1v4" }).contains("row 4")
+
+expect mistake_in(Form { ..form("1", [("Ann", "0"), ("Bob", "0")]), has_front_and_back: true })
+  == "A course of one hole has no front and back."
+
+test "the list follows its players when an empty row closes up" {
+  players = ["Ann", "Bob", "Cy"].map(name => player(name, 0, "_"))
+  var filled = Form.of(Card.new([1], players, listing("1v3")))
+  (filled.rows[1].name, filled.rows[1].handicap) = ("", "")
+  card = filled.to_card()
+  expect card.players.map(golfer => golfer.name) == ["Ann", "Cy"]
+  expect Form.of(card).matches == "1 v 2"
+  expect mistake_in(Form { ..filled, matches: "1v2" })
+    == "The list of matches has row 2, which has no player."
+}
+
+test "renaming a player keeps their matches, even if two swap names" {
+  var filled = Form.of(four_ball(listing("1+2v4, 3v1")))
+  (filled.rows[0].name, filled.rows[1].name, filled.rows[2].name) = ("Cy", " Rob ", "Ann")
+  expect filled.to_card().terms == listing("1+2v4, 3v1")
+}
+
+test "two players of one name are refused for that, and not for their match" {
+  expect mistake_in(Form { ..form("1", [("Ann", "0"), ("Ann", "0")]), matches: "1v2" })
+    == "Two players are named Ann."
 }

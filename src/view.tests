@@ -165,6 +165,8 @@ table FormEdit | keys: Str {
   erase_word   | "\x17"
   erase_field  | "\x15"
   erase_player | "\x15\t\x15\t"
+  list_match   | "\x0f\x152v1\r"
+  tick_choice  | "\x0f\r \r "
 }
 
 type FormEdits = List<FormEdit> where it.size <= 8
@@ -185,6 +187,42 @@ test "nothing that's typed in the form loses or moves a score" (
     scoring = app.scoring else panic("the card is gone")
     expect written_scores(scoring.card) == written_scores(card)
     if app.form is none { break }
+  }
+}
+
+// Ctrl-O, which goes to the list of matches. After it come the strokes, the results and the button.
+const to_choices = "\x0f"
+const shift_tab = "\x1b[Z"
+
+test "the form numbers its rows, and takes the three choices" {
+  expect screen_after(setup_keys + "e").contains("3  Cy")
+
+  next = each("\r", "\t")
+  screen = screen_after("{setup_keys}356e{to_choices}2+3v1{next} {next} {next}\r")
+  expect screen.contains("Ann leads Bob+Cy") and screen.contains("front 1 up, 1 left")
+
+  form = screen_after("{setup_keys}e{to_choices}2+3v1{next} {next}{next}\re")
+  for text in ["2+3 v 1", "[x] Strokes off the lowest", "[ ] Front, back and overall"] {
+    expect form.contains(text)
+  }
+}
+
+test "a list with a mistake keeps the form open, and Esc drops it" {
+  keys = "{setup_keys}e{to_choices}1v4\r\r\r\r"
+  expect screen_after(keys).contains("row 4, which has no player")
+  expect screen_after("{keys}{escape}") == screen_after(setup_keys)
+}
+
+test "Tab and Shift-Tab go round the form without stopping at the choices" {
+  to_button =
+    each("\t".repeat(5), shift_tab.repeat(5), "\t".repeat(15), "{"\t".repeat(5)}{shift_tab}\r")
+  expect screen_after("1 2\tAnn\t0\tBob\t0{to_button}\r").contains("Ann v Bob")
+}
+
+test "the whole form fits on 80 by 24, with a mistake and a failed save" {
+  screen = screen_when_unsaved("round.json", "e{to_choices}1v1\r\r\r\r", 24)
+  for text in ["Not saved", "Front, back", "the same player twice", "quit"] {
+    expect screen.contains(text)
   }
 }
 
