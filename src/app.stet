@@ -9,6 +9,8 @@ pub data App {
   // The form is on the screen for as long as there is one.
   form: Form? = Form {},
   mistake: Text = "",
+  // The position among the card's pairings of the match that's shown. The usual card has none.
+  shown_match: Size? = none,
 }
 
 pub fn App.new(saved: Card?) -> App {
@@ -16,6 +18,19 @@ pub fn App.new(saved: Card?) -> App {
 
   card = saved else return App {}
   App { scoring: Scoring.new(card), form: none }
+}
+
+// Steps through the matches, and then back to the usual card.
+pub fn App.show_next_match(edit self) {
+  // It can't disturb a score, a waiting 1 or what Backspace would take back.
+  claim @scoring == old @scoring
+  claim if @scoring is some(scoring) and @shown_match is some(at) {
+    at < scoring.card.pairings().size
+  }
+
+  scoring = @scoring else return
+  next = if @shown_match is some(at) { at + 1 } else { 0 }
+  @shown_match = if next < scoring.card.pairings().size { next } else { none }
 }
 
 pub fn App.open_form(edit self) {
@@ -35,9 +50,9 @@ pub fn App.cancel_form(edit self) {
 pub fn App.submit_form(edit self) {
   // Backspace can't reach back past a form that's accepted. One that's refused changes nothing.
   claim if old @form is not none and @form is none {
-    @scoring is some(scoring) and scoring.just_typed is none
+    @scoring is some(scoring) and scoring.just_typed is none and @shown_match is none
   } else {
-    @scoring == old @scoring
+    @scoring == old @scoring and @shown_match == old @shown_match
   }
 
   form = @form else return
@@ -47,5 +62,5 @@ pub fn App.submit_form(edit self) {
   }
 
   @scoring = Scoring.new(card)
-  (@form, @mistake) = (none, "")
+  (@form, @mistake, @shown_match) = (none, "", none)
 }

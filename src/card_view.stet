@@ -1,29 +1,51 @@
 // The screen with the card, and its keys.
 import extra/term_ui as ui
 import extra/tui
+import ./card { Card }
 import ./card_file { CardFile }
 import ./grid
+import ./names
+import ./pairing { Pairing }
 import ./results_view
 import ./score { Gross }
 import ./scoring { Digit, Scoring }
 
-pub fn show(edit scoring: Scoring, file: CardFile) {
+// With this for the names, the longest title just fits on a terminal of 80 columns.
+const title_names_width = 36
+
+// `shown_match` is a position among the card's pairings, or none for the usual card.
+pub fn show(edit scoring: Scoring, file: CardFile, shown_match: Size? = none) {
   is_complete = scoring.card.is_finished() and file.holds(scoring.card)
-  title = if is_complete { "Finished, and saved with its results" } else { "Golf scorecard" }
-  ui.panel(title, () => {
+  shown = shown_match.map(at => scoring.card.pairings()[at])
+  ui.panel(title(scoring.card, is_complete, shown_match), () => {
     ui.canvas(
       height: :fixed(grid.height(scoring.card)),
-      (edit frame) => grid.draw(edit frame, scoring),
+      (edit frame) => grid.draw(edit frame, scoring, shown),
     )
   })
 
-  results_view.show(scoring.card)
-  ui.label(selected_box(scoring))
+  results_view.show(scoring.card, shown_match)
+  ui.label(selected_box(scoring, shown))
   ui.label(
-    "1-9 score  x pick up  +/- adjust  arrows move  Bksp erase  e setup  q quit",
+    "1-9 score  x pick up  +/- adjust  arrows  Bksp erase  m match  e setup  q quit",
     style: ui.theme().muted,
   )
   ui.on_event(event => event is :key(key, :plain) and press(edit scoring, key))
+}
+
+fn title(card: Card, is_complete: Bool, shown_match: Size?) -> Text {
+  at = shown_match
+    else return if is_complete { "Finished, and saved with its results" } else { "Golf scorecard" }
+
+  pairings = card.pairings()
+  (first, second) = names.fit_sides(
+    card,
+    pairings[at].first.map(player => card.players[player].name),
+    pairings[at].second.map(player => card.players[player].name),
+    title_names_width,
+  )
+  status = if is_complete { "Finished, and saved. " } else { "" }
+  "{status}Match {at + 1} of {pairings.size}: {first} v {second}"
 }
 
 // Returns false if the key means nothing here.
@@ -142,12 +164,12 @@ fn press(edit scoring: Scoring, key: tui.Key) -> Bool {
 }
 
 // Spells out the sum behind the selected box.
-fn selected_box(scoring: Scoring) -> Text {
+fn selected_box(scoring: Scoring, shown: Pairing?) -> Text {
   if scoring.awaits_digit {
     return "Type another digit for 10 to 19, or Enter for a hole in one."
   }
 
-  entry = scoring.card.round(scoring.player)[scoring.hole]
+  entry = grid.marked_round(scoring.card, shown, scoring.player)[scoring.hole]
   strokes = entry.allowance.abs().with_noun("stroke", "strokes")
   allowance = match entry.allowance.sign() {
     1 => "gets {strokes}"
@@ -161,5 +183,10 @@ fn selected_box(scoring: Scoring) -> Text {
     else => ""
   }
 
-  "Hole {scoring.hole + 1}: {scoring.card.players[scoring.player].name} {allowance}{outcome}."
+  subject = "Hole {scoring.hole + 1}: {scoring.card.players[scoring.player].name}"
+  match shown {
+    none => "{subject} {allowance}{outcome}."
+    some(game) if game.has(scoring.player) => "{subject} {allowance} in this match{outcome}."
+    some(_) => "{subject} isn't in this match, and {allowance}."
+  }
 }

@@ -3,6 +3,7 @@
 import extra/tui { Frame, Style, display_width }
 import ./card { Card }
 import ./names
+import ./pairing { Pairing }
 import ./score { Entry, Score }
 import ./scoring { Scoring }
 import ./setup { handicap_text }
@@ -24,12 +25,23 @@ type Column = List<Cell>
 
 pub fn height(card: Card) -> Int { 2 * card.players.size + 3 }
 
-fn name_column(scoring: Scoring) -> Column {
+// Returns a player's scores with the strokes that are marked: the shown match's, or else their own.
+pub fn marked_round(card: Card, shown: Pairing?, player: Size) -> List<Entry> {
+  if shown is some(game) { card.round_in(game, player) } else { card.round(player) }
+}
+
+fn handicap_label(card: Card, shown: Pairing?, player: Size) -> Text {
+  game = shown else return " hcp {handicap_text(card.players[player].handicap)}"
+  handicap = card.handicap_in(game, player) else return " sits out"
+  " hcp {handicap_text(handicap)}"
+}
+
+fn name_column(scoring: Scoring, shown: Pairing?) -> Column {
   var cells: Column = [Cell { text: "Hole", style: strong }, Cell { text: "Rank", style: muted }]
   for at, player in scoring.card.players {
     name = names.fit(scoring.card, player.name, name_width)
     cells.push(Cell { text: name, style: Style { bold: at == scoring.player } })
-    cells.push(Cell { text: " hcp {handicap_text(player.handicap)}", style: muted })
+    cells.push(Cell { text: handicap_label(scoring.card, shown, at), style: muted })
   }
 
   cells + [Cell { text: "Skins" }]
@@ -121,9 +133,10 @@ fn put_columns(edit frame: Frame, left: Int, width: Int, columns: [Column]) -> I
 }
 
 // If the holes don't all fit, this draws the page of them that has the selected box.
-pub fn draw(edit frame: Frame, scoring: Scoring) {
+pub fn draw(edit frame: Frame, scoring: Scoring, shown: Pairing? = none) {
   card = scoring.card
-  (rounds, skins, totals) = (card.rounds(), card.skins(), card.totals())
+  rounds = List.filled_by(card.players.size, player => marked_round(card, shown, player))
+  (skins, totals) = (card.skins(), card.totals())
   holes = List.filled_by(card.ranks.size, hole => hole_column(scoring, rounds, skins, hole))
   sums = [
     total_column("Gross", totals, sum => sum.gross),
@@ -136,7 +149,7 @@ pub fn draw(edit frame: Frame, scoring: Scoring) {
   first = scoring.hole / page_size * page_size
   page = holes[first..].first_items(page_size)
 
-  for row, cell in name_column(scoring) {
+  for row, cell in name_column(scoring, shown) {
     frame.put(0, row, tui.truncate(cell.text, name_width), cell.style)
   }
 

@@ -1,10 +1,10 @@
 import extra/term_ui as ui
 import ./model
-import ./samples { Sketch, Stage, finished_card, player }
+import ./samples { Agreement, Sketch, Stage, finished_card, player }
 
-fn drawn(scoring: Scoring, columns: Int) -> Frame {
+fn drawn(scoring: Scoring, columns: Int, shown: Pairing? = none) -> Frame {
   var frame = Frame.new((columns, height(scoring.card)))
-  draw(edit frame, scoring)
+  draw(edit frame, scoring, shown)
   frame
 }
 
@@ -96,4 +96,23 @@ test "each hole shows the model's strokes, and underlines its winner" (
       }
     }
   }
+}
+
+test "a match changes only the rows of strokes, to the model's" (
+  sketch: Sketch,
+  stage: Stage,
+  agreement: Agreement,
+  pick: u8,
+) {
+  card = agreement.on(sketch.card(each(2, 3, 4), stage))
+  game = card.pairings()[pick % card.pairings().size]
+  columns = 30 + 8 * card.ranks.size
+  var expected = lines(drawn(Scoring.new(card), columns)).map(line => words(line))
+  for at, golfer in model.players_for(card, game) {
+    marks = model.strokes(golfer, card.ranks).map(strokes => allowance_marks(strokes))
+    label = if game.has(at) { "hcp {handicap_text(golfer.handicap)}" } else { "sits out" }
+    expected[3 + 2 * at] = words("{label} {marks.join(" ")}")
+  }
+
+  expect lines(drawn(Scoring.new(card), columns, game)).map(line => words(line)) == expected
 }

@@ -10,7 +10,8 @@ const winning = Style { color: :green, bold: true }
 // The columns or rows that a panel takes for its two edges.
 const borders = 2
 
-pub fn show(card: Card) {
+// `shown_match` is a position among the card's pairings, whose results are kept in view.
+pub fn show(card: Card, shown_match: Size? = none) {
   results = Results.of(card)
   ui.row(height: :fill, () => {
     ui.panel(
@@ -19,7 +20,13 @@ pub fn show(card: Card) {
       () => for row in results.stroke_play { stroke_line(card, row) },
     )
     ui.with_size(width: :weighted(38), (columns, rows) => {
-      matches_panel(card, results.matches, max(columns - borders, 0), max(rows - borders, 0))
+      matches_panel(
+        card,
+        results.matches,
+        shown_match,
+        max(columns - borders, 0),
+        max(rows - borders, 0),
+      )
     })
 
     ui.panel("Skins", width: :weighted(18), () => skins_lines(card, results))
@@ -99,11 +106,28 @@ fn fitting(lines: [MatchLine], rows: Size) -> [MatchLine] {
 }
 
 // `columns` and `rows` are the room inside the panel.
-fn matches_panel(card: Card, results: [MatchResult], columns: Size, rows: Size) {
-  lines = results.map(row => match_line(card, row, columns))
-  in_view = fitting(lines, rows)
+fn matches_panel(
+  card: Card,
+  results: [MatchResult],
+  shown_match: Size?,
+  columns: Size,
+  rows: Size,
+) {
+  var lines = results.map(row => match_line(card, row, columns)), first = 0
+  if shown_match is some(shown) {
+    parts = card.terms.parts().size
+    for at, edit result in lines {
+      if at / parts != shown { result.style = ui.theme().muted }
+    }
+
+    // Leave out earlier matches until there's room for this one.
+    (start, end) = (shown * parts, (shown + 1) * parts)
+    while first < start and first + fitting(lines[first..], rows).size < end { first += parts }
+  }
+
+  in_view = fitting(lines[first..], rows)
   hidden = lines.size - in_view.size
-  title = if hidden == 0 { "Matches" } else { "Matches ({hidden} not shown)" }
+  title = if hidden == 0 { "Matches" } else { "Matches ({hidden} not shown, press m)" }
   ui.panel(
     title,
     height: :fill,

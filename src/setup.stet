@@ -42,8 +42,8 @@ fn not_a_rank(word: Str) -> Mistake {
 // Golfers write +2 for a player who gives two strokes back, so it means the same as -2.
 fn parse_handicap(text: Str) -> Handicap? { Handicap.of(try text.replace("+", "-").to_int()) }
 
-pub fn handicap_text(handicap: Handicap) -> Text {
-  if handicap < 0 { "+{-Int(handicap)}" } else { "{handicap}" }
+pub fn handicap_text(handicap: Int) -> Text {
+  if handicap < 0 { "+{-handicap}" } else { "{handicap}" }
 }
 
 // Adds or drops holes at the end, but never drops a score.

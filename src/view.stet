@@ -14,7 +14,8 @@ pub fn show(edit app: App, file: CardFile) {
     if ui.is_pressed(:char('q'), mods: :ctrl, help: "quit") { ui.quit() }
     ui.key_help()
   } else if edit app.scoring is some(scoring) {
-    card_view.show(edit scoring, file)
+    card_view.show(edit scoring, file, app.shown_match)
+    if ui.is_pressed(:char('m')) { app.show_next_match() }
     if ui.is_pressed(:char('e')) { app.open_form() }
     if ui.is_pressed(:char('q')) { ui.quit() }
   }

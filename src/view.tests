@@ -2,8 +2,9 @@
 import system { FakeDisk }
 import ./card { Card }
 import ./handicap { Rank }
-import ./samples { Sketch, Stage, player, scores }
+import ./samples { Sketch, Stage, every_match, four_ball, listing, player, scores }
 import ./score { Score }
+import ./terms { Terms }
 
 with Fs, Disk, FileInfo, FileControl = FakeDisk.new()
 
@@ -336,6 +337,93 @@ test "nothing that stands for one player could be taken for another" (drawn: [Al
   }
 }
 
+// Ann is +1, Bob 4 and Cy 6. They play 2v3 and 1v2+3, off the lowest.
+const agreed_keys = "3 1 2\rAnn\r+1\rBob\r4\rCy\r6{to_choices}2v3, 1v2+3\r \r\r\r"
+
+// Returns the rows of handicaps and strokes under three players' scores.
+fn stroke_rows(screen: Str) -> List<Text> {
+  [4, 6, 8].map(row => "{screen.lines()[row].replace("│", "").trim()}")
+}
+
+test "m shows each match's strokes in turn, and then the usual card" {
+  first = screen_after("{agreed_keys}m")
+  expect first.contains("Match 1 of 2: Bob v Cy")
+  expect stroke_rows(first) == ["sits out", "hcp 0", "hcp 2          •  •"]
+
+  second = screen_after("{agreed_keys}mm")
+  expect second.contains("Match 2 of 2: Ann v Bob+Cy")
+  expect stroke_rows(second) == ["hcp 0", "hcp 5       • •• ••", "hcp 7      •• 3• ••"]
+
+  usual = screen_after("{agreed_keys}mmm")
+  expect stroke_rows(usual) == ["hcp +1     +1", "hcp 4       • ••  •", "hcp 6      •• •• ••"]
+  expect usual == screen_after(agreed_keys)
+}
+
+test "with no list, m steps through every pair" {
+  expect screen_after("{setup_keys}mmm").contains("Match 3 of 3: Bob v Cy")
+  expect screen_after("{setup_keys}mmmm") == screen_after(setup_keys)
+}
+
+test "the selected box is explained by the match that's shown" {
+  expect screen_after("{agreed_keys}m").contains("Ann isn't in this match, and gets no strokes.")
+  expect screen_after("{agreed_keys}m45{up}")
+    .contains("Hole 1: Bob gets no strokes in this match, so 5 counts as 5.")
+  expect screen_after("{agreed_keys}mm45{up}")
+    .contains("Hole 1: Bob gets 1 stroke in this match, so 5 counts as 4.")
+}
+
+test "m doesn't disturb a waiting 1 or Backspace" {
+  expect screen_after("{agreed_keys}mmm1m2").contains("Ann         12  _  _")
+  expect screen_after("{agreed_keys}mmm1m2m{backspace}") == screen_after("{agreed_keys}mm")
+}
+
+test "submitting the form returns to the usual card, and cancelling it doesn't" {
+  expect screen_after("{agreed_keys}mme{"\r".repeat(9)}") == screen_after(agreed_keys)
+  expect screen_after("{agreed_keys}mme{escape}") == screen_after("{agreed_keys}mm")
+  expect screen_after("{agreed_keys}mme{to_choices}\x151v2\r\r\r\r").contains("Golf scorecard")
+}
+
+// Returns the screen for each of the card's matches in turn. A failed save takes one of its rows.
+fn screens_of_matches(card: Card) -> List<Text> {
+  var app = App.new(card), file = CardFile.new(), session = ui.Session.new((80, 24))
+  Fs.free_bytes = 0
+  file.save("round.json", card)
+  card.pairings().map(_ => {
+    session.send_keys("m")
+    session.render((edit provider) => with ui.View = edit provider { show(edit app, file) }).text()
+  })
+}
+
+test "m brings all of a match's results into view, however many matches there are" {
+  // Ann's and Bob's names are long enough that their results take two rows.
+  var players = four_ball(Terms {}).players
+  (players[0].name, players[1].name) = ("Annabelle", "Bobby")
+  has_front_and_back = each(false, true)
+  card = Card.new([1, 2, 3, 4], players, Terms { ..listing(every_match), has_front_and_back })
+  for at, screen in screens_of_matches(card) {
+    game = card.pairings()[at]
+    ours = game.first.map(row => players[row].name).join("+")
+    theirs = game.second.map(row => players[row].name).join("+")
+    expect screen.contains("Match {at + 1} of 21: {ours} v {theirs} ")
+    expect screen.contains("not shown, press m)")
+
+    rows = screen.lines().filter_map(line => line.split_text("│").get(3))
+    results = rows.count(row => {
+      words = row.words().list()
+      words.size >= 3 and [words[0], words[2]].sorted() == [ours[..], theirs[..]].sorted()
+    })
+
+    expect results == if has_front_and_back { 3 } else { 1 }
+  }
+}
+
+test "a name can't send commands to the terminal from a match's title" {
+  card = Card.new([1], [player("Ann\x1b[2J\u{9b}", 0, "_"), player("Bob", 0, "_")])
+  screen = screens_of_matches(card)[0]
+  expect screen.contains("Match 1 of 1: Ann") and not screen.contains("\x1b")
+  expect not screen.contains("\u{9b}")
+}
+
 test "the largest numbers that a file can hold don't overflow" {
   (lowest, highest) = (i32.min_value(), i32.max_value())
   card = Card.new(
@@ -361,6 +449,9 @@ test "no keys break either screen, at any size" (choices: List<u8>, columns: u8,
     "+",
     "-",
     "e",
+    "m",
+    "v",
+    to_choices,
     " ",
     "\r",
     "\t",
