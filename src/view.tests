@@ -2,6 +2,7 @@
 import system { FakeDisk }
 import ./card { Card }
 import ./handicap { Rank }
+import ./pairing { Pairing }
 import ./samples { Sketch, Stage, every_match, four_ball, listing, player, scores }
 import ./score { Score }
 import ./terms { Terms }
@@ -324,7 +325,11 @@ test "nothing that stands for one player could be taken for another" (drawn: [Al
     player(names[row], 0, "{3 + row} ".repeat(played) + "_ ".repeat(18 - played))
   })
 
-  labels = drawn_labels(Card.new(List.filled_by(18, at => Rank(at + 1)), players))
+  check_labels(drawn_labels(Card.new(List.filled_by(18, at => Rank(at + 1)), players)), names)
+}
+
+// Checks that each label stands only for the player in its row.
+fn check_labels(labels: [(Text, Int)], names: [Text]) {
   for (label, row) in labels {
     expect not label.is_empty()
     expect labels.all(((other, other_row)) => other != label or other_row == row)
@@ -415,6 +420,42 @@ test "m brings all of a match's results into view, however many matches there ar
 
     expect results == if has_front_and_back { 3 } else { 1 }
   }
+}
+
+// Pairs each name in a text such as "Ann+Bob v Cy" with its player's row.
+fn side_labels(text: Str, game: Pairing) -> List<(Text, Int)> {
+  labels = text.replace(" v ", "+").split('+').map(label => "{label.trim()}")
+  rows = game.first + game.second
+  expect labels.size == rows.size
+  List.filled_by(rows.size, at => (labels[at], Int(rows[at])))
+}
+
+test "no side could be taken for another, in a result or in the title" (drawn: [AlikeName; 4]) {
+  var names = List<Text>()
+  for name in drawn { names.push_unique(name.text) }
+  for spare in ["Bob", "Cy", "Di"] { names.push(spare) }
+  players = names[..4].map(name => player(name, 0, "_ ".repeat(18)))
+  terms = Terms { ..listing("1+2v3+4, 3v4+1, 4+2v1, 2v3"), has_front_and_back: each(false, true) }
+  card = Card.new(List.filled_by(18, at => Rank(at + 1)), players, terms)
+
+  var labels = List<(Text, Int)>()
+  for game in terms.pairings {
+    alone = Card.new(card.ranks, players, Terms { ..terms, pairings: [game] })
+    lines = screens_of_matches(alone)[0].lines().map(line => "{line}")
+    title = lines[1].cut_text(": ").1 else panic("it names no match")
+    labels.append(side_labels(title.cut_text(" ─").0, game))
+    for line in lines {
+      if line.split_text("│").get(3) is some(cell) and cell.contains(" v ") {
+        sides =
+          cell.cut_text("front").0.cut_text("back").0.cut_text("overall").0.cut_text("level").0
+        labels.append(side_labels(sides, game))
+      }
+    }
+  }
+
+  // The four matches have 12 names between them, in the title and in every result.
+  expect labels.size == 12 * if terms.has_front_and_back { 4 } else { 2 }
+  check_labels(labels, names[..4])
 }
 
 test "a name can't send commands to the terminal from a match's title" {
