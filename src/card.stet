@@ -302,21 +302,30 @@ spec fn Card.outcomes(self, pairing: Pairing) -> [match_play.Outcome] {
   range_list(0, @ranks.size).map(hole => @outcome(pairing, hole))
 }
 
-// Returns the entry that counts for a side on each hole.
-fn Card.side_round(self, pairing: Pairing, side: Side) -> List<Entry> {
-  round = @round_in(pairing, side[0])
-  if side.size == 1 { return round }
-  partners = @round_in(pairing, side[1])
-  List.filled_by(round.size, hole => match_play.better_ball(round[hole], partners[hole]))
+// Returns the entry that counts for a side on one hole. `rounds` has each player's.
+fn side_entry(side: Side, rounds: [List<Entry>], hole: Size) -> Entry {
+  mine = rounds[side[0]][hole]
+  if side.size == 1 { mine } else { match_play.better_ball(mine, rounds[side[1]][hole]) }
 }
 
 // Returns how each hole went for the first side, in the card's order.
-fn Card.play(self, pairing: Pairing) -> List<match_play.Outcome> {
-  proved require pairing.is_playable(@players.size)
+fn Card.play(self, pairing: Pairing, rounds: [List<Entry>]) -> List<match_play.Outcome> {
+  proved require pairing.is_playable(@players.size) and rounds.size == @players.size
+  proved require every player, round in rounds {
+    round.size == @ranks.size
+      and if pairing.has(player) {
+        every hole, entry in round { entry == @entry_in(pairing, player, hole) }
+      }
+  }
+
   claim result == @outcomes(pairing)
 
-  (first, second) = (@side_round(pairing, pairing.first), @side_round(pairing, pairing.second))
-  List.filled_by(@ranks.size, hole => match_play.outcome(first[hole], second[hole]))
+  List.filled_by(@ranks.size, hole => {
+    match_play.outcome(
+      side_entry(pairing.first, rounds, hole),
+      side_entry(pairing.second, rounds, hole),
+    )
+  })
 }
 
 // Returns each match's parts, in order.
@@ -344,9 +353,16 @@ pub fn Card.matches(self) -> List<Match> {
     }
   }
 
+  // With full strokes the matches share these, which saves spreading the handicaps for each.
+  full_rounds = @rounds()
   var matches = List<Match>()
   for pairing in @pairings() {
-    holes = @play(pairing)
+    holes = if @terms.is_off_the_lowest {
+      @play(pairing, List.filled_by(@players.size, player => @round_in(pairing, player)))
+    } else {
+      @play(pairing, full_rounds)
+    }
+
     for part in @terms.parts() {
       (first, end) = part.holes(@ranks.size)
       matches.push(Match { pairing, part, standing: match_play.standing(holes[first..end]) })
