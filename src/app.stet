@@ -24,8 +24,13 @@ pub fn App.new(saved: Card?) -> App {
 pub fn App.show_next_match(edit self) {
   // It can't disturb a score, a waiting 1 or what Backspace would take back.
   claim @scoring == old @scoring
-  claim if @scoring is some(scoring) and @shown_match is some(at) {
-    at < scoring.card.pairings().size
+  claim if @scoring is some(scoring) {
+    match old @shown_match {
+      none => @shown_match == 0
+      some(at) if at + 1 < scoring.card.pairings().size =>
+        @shown_match is some(now) and now == at + 1
+      some(_) => @shown_match is none
+    }
   }
 
   scoring = @scoring else return
@@ -34,14 +39,14 @@ pub fn App.show_next_match(edit self) {
 }
 
 pub fn App.open_form(edit self) {
-  claim @scoring == old @scoring
+  claim @scoring == old @scoring and @shown_match == old @shown_match
 
   if @scoring is some(scoring) { @form = Form.of(scoring.card) }
 }
 
 // Goes back to the card as it was, if there is one.
 pub fn App.cancel_form(edit self) {
-  claim @scoring == old @scoring
+  claim @scoring == old @scoring and @shown_match == old @shown_match
 
   if @scoring is not none { (@form, @mistake) = (none, "") }
 }

@@ -92,7 +92,12 @@ pub fn Card.new(
 
   if ranks.is_empty() { fail Invalid.no_holes }
   var seen_ranks = Set<Int>()
-  for rank in ranks {
+  for at, rank in ranks {
+    invariant every a in 0..at { seen_ranks.has(ranks[a]) }
+    invariant every a in 0..at {
+      every b in 0..a { ranks[a] != ranks[b] }
+    }
+
     if not seen_ranks.add(rank) { fail Invalid.repeated_rank(rank) }
   }
 
@@ -387,4 +392,10 @@ pub fn Card.skins(self) -> Skins {
 
   rounds = @rounds()
   skins.settle(List.filled_by(@ranks.size, hole => rounds.map(round => round[hole])), rounds.size)
+}
+
+// Whatever the group agrees about its matches, stroke play and skins come out the same.
+pub proof fn terms_leave_other_contests_alone(card: Card, other: Card) {
+  require card.ranks == other.ranks and card.players == other.players
+  claim card.totals() == other.totals() and card.skins() == other.skins()
 }
