@@ -40,6 +40,20 @@ test "a finished card is saved with its results, and survives a power cut" with 
   })
 }
 
+test "choices that are corrected mid-round are saved, and the next run has them" with scenarios {
+  scenarios.run(main, autostart: false, () => {
+    first = open_round()
+    first.type_text("{setup_keys}45e\x0f2v1\r \r \r\rmq")
+    expect first.wait_for_exit(1s) == 0
+
+    second = open_round()
+    press(second, "", "Golf scorecard")
+    press(second, "44", "Finished, and saved")
+    expect file_has(`"matches": "2 v 1"`) and file_has(`"off_the_lowest": true`)
+    expect file_has(`"part": "back"`) and screen(second).contains("Ann beat Bob")
+  })
+}
+
 test "the last score is saved however the program is stopped" with scenarios {
   scenarios.run(main, autostart: false, () => {
     app = open_round()
@@ -232,7 +246,9 @@ test "a name can't clear the terminal when the card is printed" with scenarios {
 
 test "a file that isn't a card is left alone" with scenarios {
   scenarios.run(main, autostart: false, () => {
-    contents = each("shopping list", `{"ranks":[],"players":[]}`)
+    bad_choices =
+      saved_round("4 5", "X 4").replace(`"ranks"`, `"choices":{"matches":"1v3"},"ranks"`)
+    contents = each("shopping list", `{"ranks":[],"players":[]}`, bad_choices)
     write_file("round.json", contents)
     app = open_round()
     expect app.wait_for_exit(1s) == 1 and app.terminal_output().contains("can't read the card")

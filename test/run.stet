@@ -40,12 +40,20 @@ fn main() {
     wait_for(terminal, edit screen, result)
   }
 
+  // Ann and Bob take on Cy and Di, off Cy's +2, for the front, the back and the overall.
+  terminal.add("e\x0f1+2 v 3+4, 1v3\r \r \r\rm".bytes)
+  wait_for(terminal, edit screen, "Finished, and saved. Match 1 of 2: Ann+Bob v Cy+Di")
+  for result in ["hcp 38", "Ann+Bob beat Cy+Di", "1. Bob          net 70"] {
+    wait_for(terminal, edit screen, result)
+  }
+
   terminal.add("q".bytes)
 
   // Read to the end, since it can't end while the terminal's buffer is full.
   while tasks.limit_waits(10s, () => terminal.next()) is not none {}
   if not exec.wait_for_end(child) is :exited(0) { panic("it didn't end cleanly") }
-  if not io.read_text("round.json").contains(`"unclaimed_skins": 6`) {
+  saved = io.read_text("round.json")
+  if not saved.contains(`"unclaimed_skins": 6`) or saved.count(`"part"`) != 6 {
     panic("it didn't save the results")
   }
 }
