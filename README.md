@@ -1,8 +1,8 @@
 # Golf outing scorecard
 
 One card in the terminal, for two to four golfers. It places each player's handicap strokes on the
-hardest holes, and as you type it scores three contests: stroke play, a match between every pair,
-and skins (a point for winning a hole outright, carried forward after a tie).
+hardest holes, and as you type it scores three contests: stroke play, the matches that the group
+agreed on, and skins (a point for winning a hole outright, carried forward after a tie).
 
     stet build
     tmp/main round.json
@@ -27,7 +27,8 @@ name and handicap. Enter goes to the next field. Then type the scores, a hole at
 | Arrows, Home, End, Enter | Move about the card |
 | Delete | Erases the selected score |
 | Backspace | Straight after you type a score, erases it and goes back to its box. Otherwise it's the same as Delete |
-| `e` | Corrects the ranks, names or handicaps. Esc cancels |
+| `m` | Shows the next match, and after the last one the usual card |
+| `e` | Corrects the ranks, names, handicaps or matches. Esc cancels |
 | `q` | Quits. In the form, it's Ctrl-Q |
 
 "Straight after" lasts until you move, erase, change a score with `+` or `-`, submit the form or
@@ -39,26 +40,55 @@ the points won on each hole, or `>` if they carried, and the winning score is un
 won `3 & 2` ended three holes up with two to play.
 
 A name that doesn't fit is cut. If it could then be taken for another player's, it's shown as
-initials, or failing that with the player's row on the card, as in `#2 Mich…`.
+initials, or failing that with the player's row on the card, as in `#2 Mich…`. Where there are
+partners, a name with a `+` in it is shown that way too.
+
+## Matches
+Unless you choose otherwise, every pair has one match, with full strokes. In the form, **Ctrl-O**
+goes to three choices, which Enter and Tab otherwise pass over. Enter then goes through them, and
+Space ticks a box. They're saved with the card, and can be corrected mid-round.
+- **Who plays whom** is a list of the form's rows, such as `1+2 v 3+4, 1v3`. A side is one or two
+  players, and its score on a hole is its best adjusted score.
+- **Off the lowest,** each player's handicap for a match is their own less the lowest in that match.
+  Stroke play and skins always use full handicaps.
+- **Front, back and overall** gives each match three results. The front is the first half of the
+  holes, rounded up.
+
+`m` shows who gets a stroke in one match. The title names the match, and its results come into view.
+The handicaps, the stroke marks and the selected box's explanation are that match's, and anyone
+outside it "sits out". The totals and skins stay as they were, and you can go on scoring.
+
+A long result takes two rows. If they don't all fit, the panel's title says how many aren't shown.
+
+In the file, the `choices` are `matches`, `off_the_lowest` and `front_and_back`. A match's result
+names `player` and any `partner`, then `opponent` and any `opponents_partner`, and has its `part`.
+With the defaults, the file has neither `choices` nor `part`.
 
 ## What's proved
 These hold for any card, finished or not. They're about what a call returns, and don't rule out a
 panic.
 - **Cards.** A card is accepted exactly when it has holes of different ranks, and two to four
-  players, each with a name of their own and a box for every hole.
+  players, each with a name of their own and a box for every hole, and its matches can be played.
+  That means sides of one or two of its players, nobody twice in a match, no match twice in any
+  order, and more than one hole if there's a front and a back.
 - **Strokes.** A player's strokes add up to their handicap, whatever its size. Every hole gets an
-  equal share, and the rest go to the hardest.
-- **Holes.** The lower adjusted score wins a hole, and picking up loses to any score.
-- **Matches.** Every pair has one match, scored from those two players' scores and strokes in the
-  card's order. It ends on the first hole where the lead exceeds the holes left, later holes don't
-  count, and the loser couldn't have caught up. A finished card leaves no match open.
+  equal share, and the rest go to the hardest. In a match they add up to the handicap for that
+  match, which is the player's own, or that less the match's lowest. Anyone outside it has none.
+- **Holes.** The lower adjusted score wins a hole, and picking up loses to any score. A hole counts in
+  a match once all its players have finished it, and a side then wins it exactly when one of its
+  players beats every opponent.
+- **Matches.** The matches are the listed ones in order, or else one for every pair. Each has its
+  overall result, or its front, back and overall. A result is scored from its own holes in the card's
+  order, with the strokes where they fall on the whole card. It ends on the first hole where the lead
+  exceeds its holes left, later holes don't count, and the loser couldn't have caught up. A finished
+  card leaves no match open. The three choices never change stroke play or skins.
 - **Skins.** A hole's points go to the player who beats all the others, and otherwise carry forward.
   The points won and carried add up to the holes settled, which on a finished card is all of them.
 - **Stroke play.** A total is incomplete exactly when that player has picked up, and then has no
   place. Otherwise it's their strokes taken, less their handicap strokes on those holes. Once the
   card is finished, a lower total has a better place, and equal totals share one.
 - **Results.** The results that are handed to the screen and the file have each player's own total,
-  place and points beside their name, and each match's leader, margin and state.
+  place and points beside their name, and each match's sides, part, leader, margin and state.
 - **Keys.** On the card, a key can change only the selected box, except for Backspace straight after
   a score. A digit or `x` writes what was typed, `+` and `-` change a score by one, only Backspace
   and Delete erase, and no other key changes a score. A whole score or Enter leads to the next box.
@@ -66,8 +96,12 @@ panic.
 - **Backspace.** Straight after a score, it erases just that score and selects its box. Otherwise it
   erases just the selected box, and stays there. A second press in a row changes nothing. "Straight
   after" ends exactly as described above, so it outlasts a cancelled form and keys that do nothing.
+- **Showing a match.** Stepping goes through the matches in order and then to the usual card, and
+  changes no score, waiting 1 or "straight after". A form that's accepted returns to the usual card.
 - **Corrections.** The form opens with each player's scores in their row. A card that's made from the
-  form has every one of those scores, on the same hole and under that row's name.
+  form has every one of those scores, on the same hole and under that row's name. It has the form's
+  choices, and each match that's read from the list is between the players in those rows, even if an
+  empty row has closed up.
 - **Saving.** After a save, the card counts as saved exactly when the write succeeded, and otherwise
   there's a problem to show. No other code writes a file.
 
@@ -75,9 +109,12 @@ panic.
 The proofs stop at the terminal and at the file's contents.
 - Drawing the figures, writing them as JSON and the order of the results' rows are tested against a
   plain model of the spec, in src/model.tests. It's given generated cards that are finished, under
-  way or have gaps, and it checks the proved contests too.
-- That a shortened name can't be taken for another player's is tested at 80 columns, with names
-  that are alike.
+  way or have gaps, with generated choices, and it checks the proved contests too.
+- That a shortened name or side can't be taken for another is tested at 80 columns, with names that
+  are alike. The strokes that are drawn for a match, and which results fit, are tested against the
+  model. That `m` steps on, and brings all of a match's results into view, is tested by examples.
+- Reading the list of matches from its text, and the reasons for refusing one, are tested by
+  examples. That the choices come back from the file and the form is tested with generated ones.
 - Reading keys from the terminal, and where the arrows, Home and End go, are tested against a plain
   model of the table above. Which keys open, cancel and submit the form is tested by examples.
 - That the form's fields leave the scores alone is tested with generated edits. Reading its ranks,
