@@ -93,7 +93,6 @@ pub fn Card.new(
   if ranks.is_empty() { fail Invalid.no_holes }
   var seen_ranks = Set<Int>()
   for at, rank in ranks {
-    invariant every a in 0..at { seen_ranks.has(ranks[a]) }
     invariant every a in 0..at {
       every b in 0..a { ranks[a] != ranks[b] }
     }

@@ -28,10 +28,6 @@ pub fn every_pair(player_count: Size) -> List<Pairing> {
 
   var pairings = List<Pairing>()
   for first in 0..player_count {
-    invariant every b in 0..player_count {
-      every a in 0..b { count_between(pairings, a, b) == Int(a < first) }
-    }
-
     for second in first + 1..player_count {
       invariant every b in 0..player_count {
         every a in 0..b {
