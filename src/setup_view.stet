@@ -32,7 +32,10 @@ pub fn show(edit form: Form, mistake: Str) -> Bool {
   if ui.is_pressed(:char('o'), mods: :ctrl, help: "matches") { ui.focus("matches") }
   ui.text(mistake, style: ui.theme().error)
   ui.spacer()
-  ui.label("Enter or Tab next field   Shift-Tab previous field", style: ui.theme().muted)
+  ui.label(
+    "Enter or Tab next field   Shift-Tab previous field   Space tick a box",
+    style: ui.theme().muted,
+  )
   is_submitted
 }
 
@@ -87,12 +90,8 @@ fn choices(edit form: Form) {
     "Front, back and overall, instead of one result",
     edit form.has_front_and_back,
   )
-  if ui.has_focus("strokes") or ui.has_focus("results") {
-    _ = ui.is_pressed(:char(' '), help: "change")
-    if ui.is_pressed(:enter) {
-      ui.focus(if ui.has_focus("strokes") { "results" } else { "done" })
-    }
-  }
+  if ui.has_focus("strokes") and ui.is_pressed(:enter) { ui.focus("results") }
+  if ui.has_focus("results") and ui.is_pressed(:enter) { ui.focus("done") }
 }
 
 // Tab and Shift-Tab go straight between the players and the button, as Enter does, so that the

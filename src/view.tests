@@ -3,7 +3,7 @@ import system { FakeDisk }
 import ./card { Card }
 import ./handicap { Rank }
 import ./pairing { Pairing }
-import ./samples { Sketch, Stage, every_match, four_ball, listing, player, scores }
+import ./samples { Agreement, Sketch, Stage, every_match, four_ball, listing, player, scores }
 import ./score { Score }
 import ./terms { Terms }
 
@@ -180,8 +180,11 @@ test "nothing that's typed in the form loses or moves a score" (
 ) {
   card = sketch.card(each(2, 3, 4), stage)
   var app = App.new(card), session = ui.Session.new((80, 24))
-  for keys in ["e"] + edits.map(change => change.keys) + List.filled(10, "\r") {
-    session.send_keys(keys)
+
+  // The keys go one at a time, since a space on the button closes the form partway through an edit.
+  keys = "e" + edits.map(change => change.keys).join("") + "\r".repeat(10)
+  for key in keys.chars {
+    session.send_keys("{key}")
     _ = session.render((edit provider) => with ui.View = edit provider {
       show(edit app, CardFile.new())
     })
@@ -190,6 +193,10 @@ test "nothing that's typed in the form loses or moves a score" (
     expect written_scores(scoring.card) == written_scores(card)
     if app.form is none { break }
   }
+}
+
+test "a space on the button submits the form, so the digits after it are scores" {
+  check_keys("e{to_choices}\r \r \r 99", "9 _ _", "9 _ _", "Hole 2: Ann")
 }
 
 // Ctrl-O, which goes to the list of matches. After it come the strokes, the results and the button.
@@ -207,6 +214,10 @@ test "the form numbers its rows, and takes the three choices" {
   for text in ["2+3 v 1", "[x] Strokes off the lowest", "[ ] Front, back and overall"] {
     expect form.contains(text)
   }
+}
+
+test "the form says which key changes a choice" {
+  expect screen_after("{to_choices}\r").contains("Space tick a box")
 }
 
 test "a list with a mistake keeps the form open, and Esc drops it" {
@@ -463,6 +474,24 @@ test "a name can't send commands to the terminal from a match's title" {
   screen = screens_of_matches(card)[0]
   expect screen.contains("Match 1 of 1: Ann") and not screen.contains("\x1b")
   expect not screen.contains("\u{9b}")
+}
+
+test "no name or size breaks the screen for a match" (
+  name: Text,
+  agreement: Agreement,
+  columns: u8,
+  rows: u8,
+) {
+  var players = four_ball(Terms {}).players
+  players[0].name = "A{name}"
+  card = agreement.on(Card.new([1, 2, 3, 4], players))
+  var app = App.new(card), session = ui.Session.new((columns % 100, rows % 30))
+  session.send_keys("m".repeat(card.pairings().size))
+  _ = session.render((edit provider) => with ui.View = edit provider {
+    show(edit app, CardFile.new())
+  })
+
+  expect app.shown_match is some(last) and last == card.pairings().size - 1
 }
 
 test "the largest numbers that a file can hold don't overflow" {
