@@ -75,7 +75,8 @@
   defaults. With the defaults, neither the choices nor a result's part are written.
 - A change is saved within a fifth of a second, and at the end. A kill or a power cut in that time
   loses it.
-- If a save fails, the top row of either screen says so, scoring goes on and the save is tried again.
-  A file that something else has changed since it was opened isn't saved over, unless it holds the
-  very card that's being saved. If the card still can't be saved at the end, it's printed, with any
-  control characters in its names replaced. The exit code is then 1, unless a signal ended the run.
+- If a save fails, the top row of either screen says so, scoring goes on and the save is tried
+  again. A file that something else has changed since it was opened isn't saved over, unless it
+  holds the very card that's being saved. If the card still can't be saved at the end, it's printed,
+  with any control characters in its names replaced. The exit code is then 1, unless a signal ended
+  the run.

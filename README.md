@@ -35,9 +35,9 @@ name and handicap. Enter goes to the next field. Then type the scores, a hole at
 quit. The Enter that finishes a hole in one isn't a move. Backspace leaves the box blank, and
 doesn't bring back what it held earlier.
 
-Under a score, `•` is a handicap stroke, `3•` is three, and `+1` is one given back. The Skins row has
-the points won on each hole, or `>` if they carried, and the winning score is underlined. A match
-won `3 & 2` ended three holes up with two to play.
+Under a score, `•` is a handicap stroke, `3•` is three, and `+1` is one given back. The Skins row
+has the points won on each hole, or `>` if they carried, and the winning score is underlined. A
+match won `3 & 2` ended three holes up with two to play.
 
 A name that doesn't fit is cut. If it could then be taken for another player's, it's shown as
 initials, or failing that with the player's row on the card, as in `#2 Mich…`. Where there are
@@ -74,14 +74,14 @@ panic.
 - **Strokes.** A player's strokes add up to their handicap, whatever its size. Every hole gets an
   equal share, and the rest go to the hardest. In a match they add up to the handicap for that
   match, which is the player's own, or that less the match's lowest. Anyone outside it has none.
-- **Holes.** The lower adjusted score wins a hole, and picking up loses to any score. A hole counts in
-  a match once all its players have finished it, and a side then wins it exactly when one of its
+- **Holes.** The lower adjusted score wins a hole, and picking up loses to any score. A hole counts
+  in a match once all its players have finished it, and a side then wins it exactly when one of its
   players beats every opponent.
 - **Matches.** The matches are the listed ones in order, or else one for every pair. Each has its
-  overall result, or its front, back and overall. A result is scored from its own holes in the card's
-  order, with the strokes where they fall on the whole card. It ends on the first hole where the lead
-  exceeds its holes left, later holes don't count, and the loser couldn't have caught up. A finished
-  card leaves no match open. The three choices never change stroke play or skins.
+  overall result, or its front, back and overall. A result is scored from its own holes in the
+  card's order, with the strokes where they fall on the whole card. It ends on the first hole where
+  the lead exceeds its holes left, later holes don't count, and the loser couldn't have caught up. A
+  finished card leaves no match open. The three choices never change stroke play or skins.
 - **Skins.** A hole's points go to the player who beats all the others, and otherwise carry forward.
   The points won and carried add up to the holes settled, which on a finished card is all of them.
 - **Stroke play.** A total is incomplete exactly when that player has picked up, and then has no
@@ -98,10 +98,10 @@ panic.
   after" ends exactly as described above, so it outlasts a cancelled form and keys that do nothing.
 - **Showing a match.** Stepping goes through the matches in order and then to the usual card, and
   changes no score, waiting 1 or "straight after". A form that's accepted returns to the usual card.
-- **Corrections.** The form opens with each player's scores in their row. A card that's made from the
-  form has every one of those scores, on the same hole and under that row's name. It has the form's
-  choices, and each match that's read from the list is between the players in those rows, even if an
-  empty row has closed up.
+- **Corrections.** The form opens with each player's scores in their row. A card that's made from
+  the form has every one of those scores, on the same hole and under that row's name. It has the
+  form's choices, and each match that's read from the list is between the players in those rows,
+  even if an empty row has closed up.
 - **Saving.** After a save, the card counts as saved exactly when the write succeeded, and otherwise
   there's a problem to show. No other code writes a file.
 
