@@ -1,5 +1,11 @@
 # Notes
 
+## Open question
+What should `FILE --from OLD` do when FILE is already there? The ticket doesn't say. Starting afresh
+would lose FILE's scores, or change OLD if the two are one file, and carrying on would pass over
+`--from` in silence. So it's refused, even if FILE's card has no scores yet: the program says how to
+carry on with FILE, changes nothing and exits with 1.
+
 ## Rules that must always hold
 1. My strokes add up to my handicap, even when it's more than the number of holes, and I never get
    more on an easier hole than on a harder one. In each match, they add up to my handicap for that
@@ -17,6 +23,8 @@
 7. Once all of a match's players have finished a hole, my side wins it exactly when one of us beats
    every opponent.
 8. The choices for the matches never change a typed score, stroke play or skins.
+9. My new round has the earlier card's course, players and choices, except for what I correct.
+10. No score or result comes over from the earlier card, and its file is only read.
 
 ## Other rules
 - A course has any number of holes. Its ranks must differ but may have gaps, so nine holes can keep
@@ -69,7 +77,12 @@
 - In the form, scores stay with their row and their hole's number. A player or a hole that has
   scores can't be removed until they're erased. What's typed in the form is saved only once it's
   submitted.
-- A file that isn't a valid card is refused and left alone. A valid one that was edited by hand is
+- `--from OLD` opens a new card's form, filled in from OLD's card at whatever stage it is. Any
+  player or hole can be removed, Esc does nothing, and nothing is saved until it's submitted. As
+  with any form, spaces around a name are dropped.
+- If OLD is missing, can't be read or isn't a valid card, the program names it and exits with 1,
+  before it looks at FILE or opens the screen.
+- A file that isn't a valid card is refused and left alone. A valid FILE that was edited by hand is
   saved again when it's opened, with its results worked out afresh.
 - A file with choices that the form would refuse isn't a valid card. One with no choices has the
   defaults. With the defaults, neither the choices nor a result's part are written.
