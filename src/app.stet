@@ -20,6 +20,9 @@ pub fn App.new(saved: Card?) -> App {
   App { scoring: Scoring.new(card), form: none }
 }
 
+// Begins on a form that's filled in from an earlier card. There's no card until it's submitted.
+pub fn App.for_new_round(earlier: Card) -> App { App { form: Form.for_new_round(earlier) } }
+
 // Steps through the matches, and then back to the usual card.
 pub fn App.show_next_match(edit self) {
   // It can't disturb a score, a waiting 1 or what Backspace would take back.

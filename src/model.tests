@@ -5,6 +5,7 @@ import ./handicap { Rank }
 import ./match_play { Standing }
 import ./pairing { Pairing, Side }
 import ./results { MatchResult, Results, SkinsResult, StrokeResult }
+import ./score { Score }
 import ./skins { Prize, Skins }
 import ./stroke_play { Total }
 import ./terms { Part, Terms }
@@ -182,4 +183,10 @@ pub fn results(card: Card) -> Results {
     skins: skins_rows,
     unclaimed_skins: settled.carried,
   }
+}
+
+// Returns the ranks, the players and the terms of a new round in which nothing is corrected.
+pub fn new_round(earlier: Card) -> (List<Rank>, List<Player>, Terms) {
+  blanks = earlier.ranks.map(_ => Score.blank)
+  (earlier.ranks, earlier.players.map(golfer => Player { ..golfer, scores: blanks }), earlier.terms)
 }

@@ -43,6 +43,13 @@ pub fn four_ball(terms: Terms) -> Card {
   Card.new([1, 2, 3, 4], players, terms)
 }
 
+// A finished card with all three choices, to start a new round from.
+pub fn last_week() -> Card {
+  players = [player("Ann", -1, "4 4 4"), player("Bob", 4, "4 4 4"), player("Cy", 6, "4 4 4")]
+  terms = Terms { ..listing("2v3, 1v2+3"), is_off_the_lowest: true, has_front_and_back: true }
+  Card.new([3, 1, 2], players, terms)
+}
+
 // Ann wins the first ten holes of 18, and Bob wins the rest.
 pub fn comeback() -> Card {
   players = [player("Ann", 0, "4 ".repeat(18)), player("Bob", 0, "5 ".repeat(10) + "3 ".repeat(8))]

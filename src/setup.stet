@@ -118,6 +118,13 @@ pub fn Form.of(card: Card) -> Form {
   }
 }
 
+// Returns the form for a new round with an earlier card's course, players and terms.
+pub fn Form.for_new_round(earlier: Card) -> Form {
+  var form = Form.of(earlier)
+  for edit row in form.rows { row.scores.clear() }
+  form
+}
+
 // The side on the card has the players who are in these rows of the form.
 spec fn Form.is_same_side(self, listed: Side, side: Side, players: [Player]) -> Bool {
   side.size == listed.size and every at, row in listed {

@@ -1,4 +1,5 @@
-import ./samples { Agreement, Sketch, Stage, finished_card, four_ball, listing, player }
+import ./model
+import ./samples { Agreement, Sketch, Stage, finished_card, four_ball, last_week, listing, player }
 
 fn form(ranks: Str, rows: [(Str, Str)]) -> Form {
   Form { ranks, rows: rows.map(((name, handicap)) => Row { name, handicap }) }
@@ -115,4 +116,29 @@ test "renaming a player keeps their matches, even if two swap names" {
 test "two players of one name are refused for that, and not for their match" {
   expect mistake_in(Form { ..form("1", [("Ann", "0"), ("Ann", "0")]), matches: "1v2" })
     == "Two players are named Ann."
+}
+
+test "a new round is the earlier card without its scores" (
+  sketch: Sketch,
+  stage: Stage,
+  agreement: Agreement,
+) {
+  earlier = agreement.on(sketch.card(each(2, 3, 4), stage))
+  card = Form.for_new_round(earlier).to_card()
+  expect (card.ranks, card.players, card.terms) == model.new_round(earlier)
+}
+
+test "any rank and handicap come over to a new round" (rank: Rank, handicap: Handicap) {
+  earlier = Card.new([rank], [player("Ann", handicap, "4"), player("Bob", 0, "X")])
+  card = Form.for_new_round(earlier).to_card()
+  expect (card.ranks, card.players, card.terms) == model.new_round(earlier)
+}
+
+test "a new round's form refuses the usual mistakes" {
+  var filled = Form.for_new_round(last_week())
+  expect mistake_in(Form { ..filled, ranks: "3 1 1" }) == "Two holes have rank 1."
+  expect mistake_in(Form { ..filled, ranks: "1" }) == "A course of one hole has no front and back."
+
+  (filled.rows[1].name, filled.rows[1].handicap) = ("", "")
+  expect mistake_in(filled) == "The list of matches has row 2, which has no player."
 }

@@ -2,8 +2,11 @@
 import system { FakeDisk }
 import ./card { Card }
 import ./handicap { Rank }
+import ./model
 import ./pairing { Pairing }
-import ./samples { Agreement, Sketch, Stage, every_match, four_ball, listing, player, scores }
+import ./samples {
+  Agreement, Sketch, Stage, every_match, four_ball, last_week, listing, player, scores,
+}
 import ./score { Score }
 import ./terms { Terms }
 
@@ -492,6 +495,70 @@ test "no name or size breaks the screen for a match" (
   })
 
   expect app.shown_match is some(last) and last == card.pairings().size - 1
+}
+
+// Returns the state and the screen after these keys are typed in a new round.
+fn new_round_after(earlier: Card, keys: Str) -> (App, Text) {
+  var app = App.for_new_round(earlier), session = ui.Session.new((80, 24))
+  session.send_keys(keys, uses_alt: false)
+  frame = session.render((edit provider) => with ui.View = edit provider {
+    show(edit app, CardFile.new())
+  })
+
+  (app, frame.text())
+}
+
+// Goes from the form's first field to its button, past three players, and presses it.
+const submit_three = "\r".repeat(9)
+
+test "a new round opens on the earlier card's form, which Esc doesn't leave" {
+  (app, screen) = new_round_after(last_week(), each("", escape))
+  words = screen.words().list().join(" ")
+  for text in ["3 1 2", "1 Ann +1", "2 Bob 4", "3 Cy 6", "2 v 3, 1 v 2+3"] {
+    expect words.contains(text)
+  }
+
+  expect screen.count("[x]") == 2 and not screen.contains("cancel")
+  expect app.scoring is none
+}
+
+test "a new round has blank boxes, its strokes in place and every match level" {
+  (_, screen) = new_round_after(last_week(), submit_three)
+  expect screen.count(" _") == 9 and screen.contains("Hole 1: Ann gives back 1 stroke")
+  expect stroke_rows(screen) == ["hcp +1     +1", "hcp 4       • ••  •", "hcp 6      •• •• ••"]
+  expect screen.count("level") == 6
+}
+
+test "a new round can drop a player and holes that had scores" {
+  players = ["Ann", "Bob", "Cy"].map(name => player(name, 0, "4 5 _"))
+  earlier = Card.new([1, 2, 3], players, listing("1v3"))
+  (app, screen) = new_round_after(earlier, "\x151\t\t\t\x15\t\x15\t\t\t\r\r")
+  expect app.scoring?.card
+    == Card.new([1], [player("Ann", 0, "_"), player("Cy", 0, "_")], listing("1v2"))
+  expect screen.contains("Ann v Cy") and screen.count("level") == 1
+}
+
+// Returns the card that Enter alone leads to from a new round's form, with its selected box.
+fn uncorrected_round(earlier: Card) -> (Card, (Size, Size)) {
+  (app, _) = new_round_after(earlier, "\r".repeat(min(2 * earlier.players.size + 3, 10)))
+  scoring = app.scoring else panic("the form was refused: {app.mistake}")
+  (scoring.card, (scoring.player, scoring.hole))
+}
+
+test "going through a new round's form changes nothing in it" (
+  sketch: Sketch,
+  stage: Stage,
+  agreement: Agreement,
+) {
+  earlier = agreement.on(sketch.card(each(2, 3, 4), stage))
+  (card, selected) = uncorrected_round(earlier)
+  expect (card.ranks, card.players, card.terms) == model.new_round(earlier) and selected == (0, 0)
+}
+
+test "a name that was edited by hand comes over, less the spaces around it" (middle: Text) {
+  name = "A{each(middle, "\t\r\n\x1b[2J\u{9b}", "long ".repeat(100))}n"
+  (card, _) = uncorrected_round(Card.new([1], [player(" {name} ", 0, "4"), player("Bob", 0, "5")]))
+  expect card.players == [player(name, 0, "_"), player("Bob", 0, "_")]
 }
 
 test "the largest numbers that a file can hold don't overflow" {
