@@ -49,6 +49,9 @@ fn from_json(contents: [u8]) -> Card {
   Card.new(saved.ranks, saved.players, choices.to_terms())
 }
 
+// Reads a card that this run won't save. Unlike `CardFile.open`, it fails if the file is missing.
+pub fn read(path: Path) -> Card { from_json(io.read(path)) }
+
 pub type CardFile {
   // The card that was last read or saved.
   pub readonly card: Card? = none,

@@ -1,7 +1,8 @@
-// scorecard FILE
+// scorecard FILE [--from OLD]
 //
 // Scores stroke play, matches and skins on one golf card. The card is saved in FILE as it changes,
-// and if FILE is already there, the round carries on from it.
+// and if FILE is already there, the round carries on from it. With --from, a new round begins on a
+// form that's filled in from the card in OLD.
 import cli
 import io
 import printf
@@ -14,9 +15,12 @@ import ./card_file { CardFile }
 import ./view
 
 // Scores a round of golf, and saves the card in FILE.
-data Options { file: cli.File }
+data Options {
+  file: cli.File,
+  earlier: cli.File?,  // start a new round with OLD's course, players and matches
+}
 
-Options is cli.Cli { file as "FILE" }
+Options is cli.Cli { file as "FILE", earlier as "--from OLD" }
 
 // How long the program has to finish after a signal such as SIGTERM.
 const time_to_stop = 5s
@@ -56,9 +60,26 @@ fn run_on_screen(path: Path, edit state: State) -> u8 {
 
 fn main() -> u8 {
   options = cli.read<Options>("scorecard") catch e { return cli.report(e) }
+  var earlier: Card? = none
+  if options.earlier is some(named) {
+    earlier = card_file.read(named.path()) catch e {
+      return match e {
+        io.Error(error) => io.report(1, "scorecard: can't read {named}: {error.reason}")
+        else => io.report(1, "scorecard: {named} isn't a valid card: {e}")
+      }
+    }
+  }
+
   path = options.file.path()
   file = CardFile.open(path) catch e { return io.report(1, "scorecard: can't read the card: {e}") }
-  var state = State { app: App.new(file.card), file }
+
+  // A new round would lose the scores in FILE, which may even be OLD by another name.
+  if earlier is not none and file.card is not none {
+    return io.report(1, "scorecard: {options.file} already has a card. To carry on, omit --from.")
+  }
+
+  app = if earlier is some(card) { App.for_new_round(card) } else { App.new(file.card) }
+  var state = State { app, file }
   exit_code = run_on_screen(path, edit state) catch e {
     io.report(1, "scorecard: can't use the terminal: {e}")
   }

@@ -1,10 +1,10 @@
 // These tests run the real main on a simulated machine, with a terminal of 80 columns and 24 rows.
 import extra/tui
 import server/scenarios {
-  HostProcess, becomes_true, power_loss, read_file, run_command, set_disk_fault, start_command,
-  write_file,
+  HostProcess, becomes_true, main_host, power_loss, read_file, run_command, set_disk_fault,
+  start_command, write_file,
 }
-import ./samples { player }
+import ./samples { last_week, player }
 
 const setup_keys = "2 1\rAnn\r1\rBob\r0\r\r\r"
 
@@ -261,5 +261,163 @@ test "it says so if there's no terminal" with scenarios {
     ended = run_command("round.json")
     expect ended.exit_code == 1 and ended.stderr.contains("can't use the terminal")
     expect read_file("round.json") is none
+  })
+}
+
+// Goes from the form's first field to its button, past three players, and presses it.
+const submit = "\r".repeat(9)
+
+const last_week_file = card_file.to_json(last_week())
+
+fn start_new_round(arguments: Str = "round.json --from old.json") -> HostProcess {
+  start_command(arguments, has_terminal: true)
+}
+
+// Returns the file for last week's course, players and choices, with these scores.
+fn saved_new_round(ann: Str, bob: Str, cy: Str) -> Text {
+  players = [player("Ann", -1, ann), player("Bob", 4, bob), player("Cy", 6, cy)]
+  card_file.to_json(Card.new([3, 1, 2], players, last_week().terms))
+}
+
+test "a new round is saved with no scores or results, and OLD stays as it was" with scenarios {
+  scenarios.run(main, autostart: false, () => {
+    write_file("old.json", last_week_file)
+    app = start_new_round()
+    press(app, "", "2 v 3, 1 v 2+3")
+    press(app, submit, "Hole 1: Ann")
+    blank = saved_new_round("_ _ _", "_ _ _", "_ _ _")
+    expect becomes_true(1s, () => read_file("round.json") == blank)
+    expect not file_has("results") and read_file("old.json") == last_week_file
+  })
+}
+
+test "a handicap that's corrected for a new round counts only there" with scenarios {
+  scenarios.run(main, autostart: false, () => {
+    write_file("old.json", last_week_file)
+    app = start_new_round("--from old.json round.json")
+    press(app, "\r\r\r\r\x7f1\r\r\r\r\r444444444", "Finished, and saved")
+    saved = (read_file("round.json") else panic("it wasn't saved")).words().list().join("")
+    for result in [
+      `{"player":"Cy","total":{"holes":3,"gross":12,"net":6},"place":1}`,
+      `{"player":"Bob","total":{"holes":3,"gross":12,"net":11},"place":2}`,
+      `{"player":"Ann","total":{"holes":3,"gross":12,"net":13},"place":3}`,
+      `{"player":"Cy","points":3}`,
+    ] {
+      expect saved.contains(result)
+    }
+
+    expect read_file("old.json") == last_week_file
+  })
+}
+
+test "quitting a new round's form saves nothing, even after Esc" with scenarios {
+  scenarios.run(main, autostart: false, () => {
+    write_file("old.json", last_week_file)
+    app = start_new_round()
+    press(app, "", "Course")
+    app.type_text("\x1b")
+    scenarios.wait(1s)
+    expect screen(app).contains("Course")
+
+    app.type_text("\x11")
+    expect app.wait_for_exit(1s) == 0 and read_file("round.json") is none
+  })
+}
+
+test "once it's saved, a new round doesn't need OLD" with scenarios {
+  scenarios.run(main, autostart: false, () => {
+    write_file("old.json", last_week_file)
+    first = start_new_round()
+    first.type_text("{submit}45q")
+    expect first.wait_for_exit(1s) == 0
+
+    main_host().edit_disk(disk => { _ = disk.files.swap_remove("old.json") })
+    expect read_file("old.json") is none
+    second = open_round()
+    press(second, "", "Hole 1: Cy")
+    expect screen(second).contains("Ann          4  _  _")
+    expect screen(second).contains("Bob          5  _  _")
+  })
+}
+
+test "an OLD that was edited by hand isn't saved again, and gives no choices" with scenarios {
+  scenarios.run(main, autostart: false, () => {
+    edited = saved_round("4 5", "X 4").replace(`"holed": 5`, `"holed": 2`)
+    write_file("old.json", edited)
+    app = start_new_round()
+    press(app, "", "every pair")
+    expect screen(app).count("[ ]") == 2
+
+    app.type_text("{"\r".repeat(7)}q")
+    expect app.wait_for_exit(1s) == 0
+    expect read_file("round.json") == saved_round("_ _", "_ _") and not file_has("choices")
+    expect read_file("old.json") == edited
+  })
+}
+
+test "an OLD that's missing, unreadable or not a card is named, and nothing starts" with scenarios {
+  scenarios.run(main, autostart: false, () => {
+    match each("missing", "denied", "not JSON", "no fourth player") {
+      "missing" => {}
+      "denied" => {
+        write_file("old.json", last_week_file)
+        main_host().edit_disk(disk => { disk.denied = ["old.json"] })
+      }
+      "not JSON" => write_file("old.json", "hello")
+      else => write_file("old.json", last_week_file.replace("2 v 3, 1 v 2+3", "1v4"))
+    }
+
+    app = start_new_round()
+    expect app.wait_for_exit(1s) == 1 and app.terminal_output().contains("old.json")
+    expect not app.terminal_output().contains("\x1b[?1049h") and read_file("round.json") is none
+  })
+}
+
+test "a new round isn't started over a card, even OLD itself" with scenarios {
+  scenarios.run(main, autostart: false, () => {
+    write_file("old.json", last_week_file)
+    write_file("round.json", saved_round("4 _", "_ _"))
+    app = start_new_round("{each("round.json", "old.json", "./old.json")} --from old.json")
+    expect app.wait_for_exit(1s) == 1 and app.terminal_output().contains("already has a card")
+    expect read_file("round.json") == saved_round("4 _", "_ _")
+    expect read_file("old.json") == last_week_file
+  })
+}
+
+test "a new round doesn't save over a card that was saved while its form was open" with scenarios {
+  scenarios.run(main, autostart: false, () => {
+    write_file("old.json", last_week_file)
+    (first, second) = (start_new_round(), start_new_round())
+    press(second, "", "Course")
+    first.type_text("{submit}45q")
+    expect first.wait_for_exit(1s) == 0
+
+    press(second, submit, "Not saved")
+    second.type_text("q")
+    expect second.wait_for_exit(2s) == 1
+    expect read_file("round.json") == saved_new_round("4 _ _", "5 _ _", "_ _ _")
+  })
+}
+
+test "a crash or a failing disk leaves OLD alone, and the whole new card or none" with scenarios {
+  scenarios.run(main, autostart: false, () => {
+    write_file("old.json", last_week_file)
+    var exit_code: Int? = none
+    simulate(() => {
+      app = start_new_round()
+      app.type_text("{submit}q")
+      exit_code = app.wait_for_exit(60s)
+    })
+
+    power_loss()
+    saved = read_file("round.json")
+    expect saved == saved_new_round("_ _ _", "_ _ _", "_ _ _") or (saved is none and exit_code != 0)
+    expect read_file("old.json") == last_week_file
+  })
+}
+
+test "the help describes --from" with scenarios {
+  scenarios.run(main, autostart: false, () => {
+    expect run_command("--help").stdout.contains("--from OLD  start a new round")
   })
 }
