@@ -1,5 +1,5 @@
 // Plays a round of 18 holes in the built program, PROGRAM, on a terminal of its own, and checks
-// what it draws and saves.
+// what it draws and saves. Then it starts the next round from that card.
 import exec
 import io
 import net
@@ -15,17 +15,27 @@ fn wait_for(terminal: net.Conn, edit screen: tui.Pane, text: Str) {
   }
 }
 
-fn main() {
-  program = settings.program("PROGRAM") else panic("PROGRAM isn't set")
-  options = exec.Start {
+fn on_terminal() -> exec.Start {
+  exec.Start {
     input: :terminal,
     output: :terminal,
     rows: 24,
     columns: 80,
     input_permit: exec.any_input(),
   }
+}
 
-  :started(child) = exec.start("{program} round.json", options) else panic("it didn't start")
+fn quit(child: exec.Child, terminal: net.Conn) {
+  terminal.add("q".bytes)
+
+  // Read to the end, since it can't end while the terminal's buffer is full.
+  while tasks.limit_waits(10s, () => terminal.next()) is not none {}
+  if not exec.wait_for_end(child) is :exited(0) { panic("it didn't end cleanly") }
+}
+
+fn play_round() {
+  program = settings.program("PROGRAM") else panic("PROGRAM isn't set")
+  :started(child) = exec.start("{program} round.json", on_terminal()) else panic("it didn't start")
   terminal = Exec.stream(child, :input) else panic("it has no terminal")
   var screen = tui.Pane.new(80, 24, 0)
   wait_for(terminal, edit screen, "Course")
@@ -47,13 +57,33 @@ fn main() {
     wait_for(terminal, edit screen, result)
   }
 
-  terminal.add("q".bytes)
-
-  // Read to the end, since it can't end while the terminal's buffer is full.
-  while tasks.limit_waits(10s, () => terminal.next()) is not none {}
-  if not exec.wait_for_end(child) is :exited(0) { panic("it didn't end cleanly") }
+  quit(child, terminal)
   saved = io.read_text("round.json")
   if not saved.contains(`"unclaimed_skins": 6`) or saved.count(`"part"`) != 6 {
     panic("it didn't save the results")
   }
+}
+
+// The option comes first, so the limits have to tell the file that's read from the one that's
+// saved.
+fn start_next_round() {
+  earlier = io.read("round.json")
+  program = Env.get("PROGRAM") else panic("PROGRAM isn't set")
+  :started(child) =
+    exec.start("{program} --from round.json next.json", on_terminal()) else panic("it didn't start")
+  terminal = Exec.stream(child, :input) else panic("it has no terminal")
+  var screen = tui.Pane.new(80, 24, 0)
+  wait_for(terminal, edit screen, "1+2 v 3+4, 1 v 3")
+  terminal.add("\r".repeat(10).bytes)
+  wait_for(terminal, edit screen, "Hole 1: Ann")
+  quit(child, terminal)
+
+  saved = io.read_text("next.json")
+  if saved.count(`"blank"`) != 72 or saved.contains("results") { panic("it isn't a blank card") }
+  if io.read("round.json") != earlier { panic("it changed the earlier card") }
+}
+
+fn main() {
+  play_round()
+  start_next_round()
 }
