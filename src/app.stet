@@ -21,7 +21,11 @@ pub fn App.new(saved: Card?) -> App {
 }
 
 // Begins on a form that's filled in from an earlier card. There's no card until it's submitted.
-pub fn App.for_new_round(earlier: Card) -> App { App { form: Form.for_new_round(earlier) } }
+pub fn App.for_new_round(earlier: Card) -> App {
+  claim result.scoring is none and result.form == Form.for_new_round(earlier)
+
+  App { form: Form.for_new_round(earlier) }
+}
 
 // Steps through the matches, and then back to the usual card.
 pub fn App.show_next_match(edit self) {
@@ -61,6 +65,14 @@ pub fn App.submit_form(edit self) {
     @scoring is some(scoring) and scoring.just_typed is none and @shown_match is none
   } else {
     @scoring == old @scoring and @shown_match == old @shown_match
+  }
+
+  // A new round begins with every box blank, at the first player's first hole.
+  claim if old @form is some(filled) and not filled.has_scores() and @form is none {
+    @scoring is some(scoring)
+      and scoring.card.is_blank()
+      and scoring.player == 0
+      and scoring.hole == 0
   }
 
   form = @form else return

@@ -136,6 +136,12 @@ pub fn Card.write(edit self, player: Size, hole: Size, score: Score) {
   @players[player].scores[hole] = score
 }
 
+pub spec fn Card.is_blank(self) -> Bool {
+  every player in @players {
+    every score in player.scores { score is :blank }
+  }
+}
+
 pub fn Card.is_finished(self) -> Bool {
   claim result == every player in @players {
     every score in player.scores { score is not :blank }

@@ -35,6 +35,8 @@ fn parse_ranks(text: Str) -> List<Rank> {
   ranks
 }
 
+fn ranks_text(ranks: [Rank]) -> Text { ranks.map(rank => "{rank}").join(" ") }
+
 fn not_a_rank(word: Str) -> Mistake {
   Mistake { message: "\"{word}\" isn't a rank. Use whole numbers, with 1 for the hardest hole." }
 }
@@ -74,6 +76,10 @@ spec fn Row.has_scores(self) -> Bool {
   any score in @scores { score is not :blank }
 }
 
+pub spec fn Form.has_scores(self) -> Bool {
+  any row in @rows { row.has_scores() }
+}
+
 fn Row.to_player(self, hole_count: Size) -> Player? {
   claim if succeeds {
     if result is some(player) { @is_kept_by(player) } else { not @has_scores() }
@@ -110,7 +116,7 @@ pub fn Form.of(card: Card) -> Form {
 
   rows.grow_to(max_players, Row {})
   Form {
-    ranks: card.ranks.map(rank => "{rank}").join(" "),
+    ranks: ranks_text(card.ranks),
     rows,
     matches: pairing.to_text(card.terms.pairings),
     is_off_the_lowest: card.terms.is_off_the_lowest,
@@ -120,6 +126,22 @@ pub fn Form.of(card: Card) -> Form {
 
 // Returns the form for a new round with an earlier card's course, players and terms.
 pub fn Form.for_new_round(earlier: Card) -> Form {
+  claim not result.has_scores()
+
+  // Each player is in the same row, and nobody else is there.
+  claim result.rows.size == max_players and every at, row in result.rows {
+    if earlier.players.get(at) is some(player) {
+      row.name == player.name and row.handicap == handicap_text(player.handicap)
+    } else {
+      row == Row {}
+    }
+  }
+
+  claim result.ranks == ranks_text(earlier.ranks)
+  claim result.matches == pairing.to_text(earlier.terms.pairings)
+    and result.is_off_the_lowest == earlier.terms.is_off_the_lowest
+    and result.has_front_and_back == earlier.terms.has_front_and_back
+
   var form = Form.of(earlier)
   for edit row in form.rows { row.scores.clear() }
   form
@@ -156,6 +178,19 @@ pub fn Form.to_card(self) -> Card {
   claim if succeeds {
     every row in @rows {
       not row.has_scores() or any player in result.players { row.is_kept_by(player) }
+    }
+  }
+
+  // Nor does a score come from nowhere, whatever a new round's form is corrected to.
+  claim if succeeds and not @has_scores() { result.is_blank() }
+
+  // The course is the form's, and the players are the rows that have a name, in order.
+  claim if succeeds { result.ranks == parse_ranks(@ranks) }
+  claim if succeeds {
+    named = @rows.filter(row => not unicode.trim(row.name).is_empty())
+    result.players.size == named.size and every at, player in result.players {
+      player.name == unicode.trim(named[at].name)
+        and parse_handicap(unicode.trim(named[at].handicap)) == player.handicap
     }
   }
 
