@@ -64,6 +64,18 @@ In the file, the `choices` are `matches`, `off_the_lowest` and `front_and_back`.
 names `player` and any `partner`, then `opponent` and any `opponents_partner`, and has its `part`.
 With the defaults, the file has neither `choices` nor `part`.
 
+## Starting from an earlier card
+    tmp/main this-week.json --from last-week.json
+
+This opens the form for a new card, filled in with the earlier card's ranks, names, handicaps and
+choices for the matches. Correct whatever has changed, or remove a player or a hole, and submit it.
+Every box is then blank, however far the earlier round got. Quitting before that saves nothing. The
+option can also come before the file.
+
+The earlier file is only read. If it's missing, can't be read or isn't a valid card, the program
+says so and exits with 1. It also refuses to start a new round in a file that already has a card, so
+to carry on with this week's round, leave out `--from`.
+
 ## What's proved
 These hold for any card, finished or not. They're about what a call returns, and don't rule out a
 panic.
@@ -102,6 +114,10 @@ panic.
   the form has every one of those scores, on the same hole and under that row's name. It has the
   form's choices, and each match that's read from the list is between the players in those rows,
   even if an empty row has closed up.
+- **New rounds.** The form is filled in from the earlier card's ranks, players and choices, with
+  each player in the same row and no scores. A card that's made from a form has the ranks that are
+  read from it, and a player for each named row, in order, with the handicap that's read there. If
+  the form has no scores, every box is blank and the first player's first hole is selected.
 - **Saving.** After a save, the card counts as saved exactly when the write succeeded, and otherwise
   there's a problem to show. No other code writes a file.
 
@@ -119,6 +135,9 @@ The proofs stop at the terminal and at the file's contents.
   model of the table above. Which keys open, cancel and submit the form is tested by examples.
 - That the form's fields leave the scores alone is tested with generated edits. Reading its ranks,
   names and handicaps, and the layout of both screens, are tested mostly by examples.
+- That a new round's ranks, handicaps and list read back from the form's text as they were on the
+  earlier card is tested against the model, with generated cards. What `--from` opens and refuses,
+  and that the earlier file doesn't change, are tested on a simulated machine.
 - When the card is saved, that a failed save is shown, and that another run's scores aren't saved
   over, are tested on a simulated machine, with a failing disk, crashes, power cuts, signals and two
   runs on one file.
