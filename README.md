@@ -95,12 +95,13 @@ panic.
   the lead exceeds its holes left, later holes don't count, and the loser couldn't have caught up. A
   finished card leaves no match open. The three choices never change stroke play or skins.
 - **Skins.** A hole's points go to the player who beats all the others, and otherwise carry forward.
-  The points won and carried add up to the holes settled, which on a finished card is all of them.
+  Skins wait at the first hole that anyone hasn't finished. Each hole before it adds one point, and
+  no point is lost or made up.
 - **Stroke play.** A total is incomplete exactly when that player has picked up, and then has no
   place. Otherwise it's their strokes taken, less their handicap strokes on those holes. Once the
   card is finished, a lower total has a better place, and equal totals share one.
-- **Results.** The results that are handed to the screen and the file have each player's own total,
-  place and points beside their name, and each match's sides, part, leader, margin and state.
+- **Results.** The results have each player's own total, place and points beside their name, and
+  each match's sides, part, leader, margin and state.
 - **Keys.** On the card, a key can change only the selected box, except for Backspace straight after
   a score. A digit or `x` writes what was typed, `+` and `-` change a score by one, only Backspace
   and Delete erase, and no other key changes a score. A whole score or Enter leads to the next box.
@@ -110,34 +111,40 @@ panic.
   after" ends exactly as described above, so it outlasts a cancelled form and keys that do nothing.
 - **Showing a match.** Stepping goes through the matches in order and then to the usual card, and
   changes no score, waiting 1 or "straight after". A form that's accepted returns to the usual card.
-- **Corrections.** The form opens with each player's scores in their row. A card that's made from
-  the form has every one of those scores, on the same hole and under that row's name. It has the
-  form's choices, and each match that's read from the list is between the players in those rows,
-  even if an empty row has closed up.
-- **New rounds.** The form is filled in from the earlier card's ranks, players and choices, with
-  each player in the same row and no scores. A card that's made from a form has the ranks that are
-  read from it, and a player for each named row, in order, with the handicap that's read there. If
-  the form has no scores, every box is blank and the first player's first hole is selected.
+- **Corrections.** Turning a card into a form and back keeps every score, on the same hole and under
+  its row's name.
+- **New rounds.** No score comes over from the earlier card: every box is blank, and the first
+  player's first hole is selected. The form opens with the earlier names in the same rows, and with
+  its tick boxes as they were. That the ranks, handicaps and list come over too is only tested.
+- **The form.** A card that's made from a form has a player for each named row, in order, and the
+  choices that were ticked. Each listed match is between the players in those rows, even if an empty
+  row has closed up.
 - **Saving.** After a save, the card counts as saved exactly when the write succeeded, and otherwise
-  there's a problem to show. No other code writes a file.
+  there's a problem to show. No other code writes a file. This says nothing of what happens to the
+  file afterwards: if it's deleted or replaced, the card still counts as saved.
 
 ## What's only tested
-The proofs stop at the terminal and at the file's contents.
+The proofs stop at the terminal, at the file's contents and at the text in the form.
+- The form holds the ranks, the handicaps and the list of matches as text, and writing and reading
+  that text isn't proved. So it's only tested that they come through a correction, or over to a new
+  round, unchanged. That's done with generated cards. What you type there, and which forms are
+  accepted or refused, are tested mostly by examples.
+- That `e` opens the form for the card on the screen, and that submitting it puts the corrected card
+  there, are tested by examples. That typing in the form leaves the scores alone is tested with
+  generated edits.
 - Drawing the figures, writing them as JSON and the order of the results' rows are tested against a
   plain model of the spec, in src/model.tests. It's given generated cards that are finished, under
   way or have gaps, with generated choices, and it checks the proved contests too.
 - That a shortened name or side can't be taken for another is tested at 80 columns, with names that
   are alike. The strokes that are drawn for a match, and which results fit, are tested against the
   model. That `m` steps on, and brings all of a match's results into view, is tested by examples.
-- Reading the list of matches from its text, and the reasons for refusing one, are tested by
-  examples. That the choices come back from the file and the form is tested with generated ones.
+- That the scores and the choices come back from the file as they were saved is tested with
+  generated ones.
 - Reading keys from the terminal, and where the arrows, Home and End go, are tested against a plain
   model of the table above. Which keys open, cancel and submit the form is tested by examples.
-- That the form's fields leave the scores alone is tested with generated edits. Reading its ranks,
-  names and handicaps, and the layout of both screens, are tested mostly by examples.
-- That a new round's ranks, handicaps and list read back from the form's text as they were on the
-  earlier card is tested against the model, with generated cards. What `--from` opens and refuses,
-  and that the earlier file doesn't change, are tested on a simulated machine.
+- The layout of both screens is tested mostly by examples.
+- What `--from` opens and refuses, and that the earlier file doesn't change, are tested on a
+  simulated machine.
 - When the card is saved, that a failed save is shown, and that another run's scores aren't saved
   over, are tested on a simulated machine, with a failing disk, crashes, power cuts, signals and two
   runs on one file.
