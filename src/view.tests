@@ -151,6 +151,42 @@ test "Backspace doesn't reach back over a form that's submitted" {
   check_keys("45e{submit}{backspace}", "4 _ _", "5 _ _", "Hole 2: Ann")
 }
 
+// Types the keys on a blank card of three holes for these players. Returns their scores, and the
+// selected box as the screen names it.
+fn card_after(names: [Str], keys: Str) -> (List<List<Score>>, Text) {
+  var app = App.new(Card.new([1, 2, 3], names.map(name => player(name, 0, "_ _ _"))))
+  var session = ui.Session.new((80, 24))
+  session.send_keys(keys)
+  frame = session.render((edit provider) => with ui.View = edit provider {
+    show(edit app, CardFile.new())
+  })
+
+  scoring = app.scoring else panic("the card is gone")
+  selected = frame.text().cut_text("\nHole ").1 else panic("the form was refused: {app.mistake}")
+  (scoring.card.players.map(golfer => golfer.scores), "Hole {selected.cut_text(" gets").0}")
+}
+
+test "after a correction, scores go on from the selected box and not from an old gap" {
+  (names, keys) = (["Ann", "Bob", "Cy"], "45\r67\re\r\r\r\r\x7f1\r\r\r\r\r")
+  expect card_after(names, keys).1 == "Hole 3: Ann"
+  expect card_after(names, "{keys}89").0 == [scores("4 6 8"), scores("5 7 9"), scores("_ _ _")]
+}
+
+test "the selection follows its player up the card, and starts again if they're removed" {
+  (names, remove_bob) = (["Ann", "Bob", "Cy", "Di"], "e\t\t\t\x15\t\x15\r\r\r\r\r\r")
+  expect card_after(names, "\r\r567\r{remove_bob}").1 == "Hole 2: Cy"
+  expect card_after(names, "\r\r567{remove_bob}").1 == "Hole 1: Ann"
+}
+
+test "after the last box, a correction selects an added hole, or else the first blank box" {
+  expect card_after(["Ann", "Bob"], "\r56789e 4{submit}").1 == "Hole 4: Ann"
+  expect card_after(["Ann", "Bob"], "\r56789e{submit}").1 == "Hole 1: Ann"
+}
+
+test "the selection starts again if its hole is removed" {
+  expect card_after(["Ann", "Bob"], "4{right}{right}e\x7f{submit}").1 == "Hole 1: Bob"
+}
+
 // Lists the boxes that aren't blank, by their holes, for each player who has any.
 fn written_scores(card: Card) -> List<List<(Int, Score)>> {
   card.players
