@@ -1,4 +1,5 @@
 // The state of the interface. There are no ports here.
+import unicode
 import ./card { Card }
 import ./scoring { Scoring }
 import ./setup { Form }
@@ -73,6 +74,16 @@ pub fn App.submit_form(edit self) {
       and scoring.card.is_blank()
       and scoring.player == 0
       and scoring.hole == 0
+  }
+
+  // If my selected box is blank and is still on the card, a correction leaves me on it.
+  claim if old @scoring is some(before) and old @form is some(filled) and @form is none {
+    name = filled.rows.get(before.player).map(row => unicode.trim(row.name))
+    @scoring is some(scoring) and every player, golfer in scoring.card.players {
+      if name == golfer.name and golfer.scores.get(before.hole) == :blank {
+        (scoring.player, scoring.hole) == (player, before.hole)
+      }
+    }
   }
 
   form = @form else return

@@ -190,3 +190,18 @@ pub fn new_round(earlier: Card) -> (List<Rank>, List<Player>, Terms) {
   blanks = earlier.ranks.map(_ => Score.blank)
   (earlier.ranks, earlier.players.map(golfer => Player { ..golfer, scores: blanks }), earlier.terms)
 }
+
+// Returns the name and the hole of the box that a correction selects on this card, given those of
+// the box that was selected.
+pub fn selected_after_correction(card: Card, selected: (Text, Size)) -> (Text, Size) {
+  var boxes = List<(Text, Size)>(), blanks = List<(Text, Size)>()
+  for hole in 0..card.ranks.size {
+    for golfer in card.players {
+      boxes.push((golfer.name, hole))
+      if golfer.scores[hole] is :blank { blanks.push((golfer.name, hole)) }
+    }
+  }
+
+  onward = if boxes.find(selected) is some(at) { boxes[at..] } else { boxes[..0] }
+  onward.first_where(box => blanks.has(box)) else blanks.first() else boxes[0]
+}
