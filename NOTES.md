@@ -25,6 +25,7 @@ carry on with FILE, changes nothing and exits with 1.
 8. The choices for the matches never change a typed score, stroke play or skins.
 9. My new round has the earlier card's course, players and choices, except for what I correct.
 10. No score or result comes over from the earlier card, and its file is only read.
+11. If the box that I've selected is blank and is still on the card, a correction leaves me on it.
 
 ## Other rules
 - A course has any number of holes. Its ranks must differ but may have gaps, so nine holes can keep
@@ -77,6 +78,10 @@ carry on with FILE, changes nothing and exits with 1.
 - In the form, scores stay with their row and their hole's number. A player or a hole that has
   scores can't be removed until they're erased. What's typed in the form is saved only once it's
   submitted.
+- Submitting a correction selects the first blank box at or after the selected one, in typing order.
+  The selection stays with its row, even if that's renamed or moves up as an empty row closes. If
+  there's no such box, or its player or hole was removed, the card's first blank box is selected, or
+  on a finished card its first box.
 - `--from OLD` opens a new card's form, filled in from OLD's card at whatever stage it is. Any
   player or hole can be removed, Esc does nothing, and nothing is saved until it's submitted. As
   with any form, spaces around a name are dropped.

@@ -35,6 +35,8 @@ name and handicap. Enter goes to the next field. Then type the scores, a hole at
 quit. The Enter that finishes a hole in one isn't a move. Backspace leaves the box blank, and
 doesn't bring back what it held earlier.
 
+After a correction, scoring goes on from the first blank box at or after the one that was selected.
+
 Under a score, `•` is a handicap stroke, `3•` is three, and `+1` is one given back. The Skins row
 has the points won on each hole, or `>` if they carried, and the winning score is underlined. A
 match won `3 & 2` ended three holes up with two to play.
@@ -112,7 +114,8 @@ panic.
 - **Showing a match.** Stepping goes through the matches in order and then to the usual card, and
   changes no score, waiting 1 or "straight after". A form that's accepted returns to the usual card.
 - **Corrections.** Turning a card into a form and back keeps every score, on the same hole and under
-  its row's name.
+  its row's name. If the selected box is blank, and the corrected card still has its hole and its
+  row's player, it stays selected.
 - **New rounds.** No score comes over from the earlier card: every box is blank, and the first
   player's first hole is selected. The form opens with the earlier names in the same rows, and with
   its tick boxes as they were. That the ranks, handicaps and list come over too is only tested.
@@ -131,7 +134,8 @@ The proofs stop at the terminal, at the file's contents and at the text in the f
   accepted or refused, are tested mostly by examples.
 - That `e` opens the form for the card on the screen, and that submitting it puts the corrected card
   there, are tested by examples. That typing in the form leaves the scores alone is tested with
-  generated edits.
+  generated edits. Where the selection goes from a box that has a score, or that's removed, is
+  tested against the model, with generated corrections.
 - Drawing the figures, writing them as JSON and the order of the results' rows are tested against a
   plain model of the spec, in src/model.tests. It's given generated cards that are finished, under
   way or have gaps, with generated choices, and it checks the proved contests too.

@@ -72,8 +72,7 @@ pub fn App.submit_form(edit self) {
   claim if old @form is some(filled) and not filled.has_scores() and @form is none {
     @scoring is some(scoring)
       and scoring.card.is_blank()
-      and scoring.player == 0
-      and scoring.hole == 0
+      and if old @scoring is none { scoring.player == 0 and scoring.hole == 0 }
   }
 
   // If my selected box is blank and is still on the card, a correction leaves me on it.
@@ -92,6 +91,12 @@ pub fn App.submit_form(edit self) {
     return
   }
 
-  @scoring = Scoring.new(card)
+  @scoring = if @scoring is some(before)
+      and form.find_player(before.player, card.players) is some(player) {
+    Scoring.new(card, start: (player, before.hole))
+  } else {
+    Scoring.new(card)
+  }
+
   (@form, @mistake, @shown_match) = (none, "", none)
 }

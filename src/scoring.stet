@@ -36,17 +36,39 @@ pub spec fn Scoring.has_nothing_to_erase(self) -> Bool {
   @just_typed is none and @score_in_box_of(self) == :blank
 }
 
-// Begins at the first blank box, so that a round carries on where it stopped.
-pub fn Scoring.new(take card: Card) -> Scoring {
-  claim result.card == old card and not result.awaits_digit and result.just_typed is none
+spec fn has_blank_at(card: Card, player: Int, hole: Int) -> Bool {
+  0 <= player < card.players.size
+    and 0 <= hole < card.ranks.size
+    and card.players[player].scores[hole] is :blank
+}
 
-  for hole in 0..card.ranks.size {
-    if card.players.find_where(each => each.scores[hole] is :blank) is some(player) {
-      return Scoring { card, player, hole }
+// Returns the player and the hole of the first blank box at or after `start`, in typing order.
+fn next_blank(card: Card, start: (Size, Size)) -> (Size, Size)? {
+  claim if result is some((player, hole)) { has_blank_at(card, player, hole) }
+  claim if has_blank_at(card, start.0, start.1) { result == start }
+
+  for hole in start.1..card.ranks.size {
+    invariant hole == start.1 or not has_blank_at(card, start.0, start.1)
+
+    first = if hole == start.1 { start.0 } else { 0 }
+    for player in first..card.players.size {
+      invariant player == first or not has_blank_at(card, first, hole)
+
+      if card.players[player].scores[hole] is :blank { return (player, hole) }
     }
   }
 
-  Scoring { card }
+  none
+}
+
+// Begins at the first blank box at or after `start`, which is a player and a hole, so that a round
+// carries on where it stopped. If there's no such box, it begins at the card's first blank one.
+pub fn Scoring.new(take card: Card, start: (Size, Size) = (0, 0)) -> Scoring {
+  claim result.card == old card and not result.awaits_digit and result.just_typed is none
+  claim if has_blank_at(result.card, start.0, start.1) { (result.player, result.hole) == start }
+
+  (player, hole) = next_blank(card, start) else next_blank(card, (0, 0)) else (0, 0)
+  Scoring { card, player, hole }
 }
 
 pub fn Scoring.score(self) -> Score {

@@ -156,14 +156,16 @@ spec fn Form.is_same_side(self, listed: Side, side: Side, players: [Player]) -> 
   }
 }
 
-// Finds the players in these rows on the card, where the empty rows have closed up.
+// Finds the player in this row on the card, where the empty rows have closed up.
+pub fn Form.find_player(self, row: Size, players: [Player]) -> Size? {
+  name = @rows.get(row).map(found => unicode.trim(found.name))
+  players.find_where(player => name == player.name)
+}
+
 fn Form.renumber(self, listed: Side, players: [Player]) -> Side {
   claim if succeeds { @is_same_side(listed, result, players) }
 
-  listed.map(row => {
-    name = @rows.get(row).map(found => unicode.trim(found.name))
-    players.find_where(player => name == player.name) else fail pairing.Problem.no_player(row + 1)
-  })
+  listed.map(row => @find_player(row, players) else fail pairing.Problem.no_player(row + 1))
 }
 
 fn Form.pairings_for(self, players: [Player]) -> List<Pairing> {
