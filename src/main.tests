@@ -207,6 +207,66 @@ test "of two runs on one file, the second to save is told, and prints its card" 
   })
 }
 
+// Returns the file for a card of three holes, with these scores.
+fn three_holes(ann: Str, bob: Str) -> Text {
+  card_file.to_json(Card.new([1, 2, 3], [player("Ann", 0, ann), player("Bob", 0, bob)]))
+}
+
+const blank_file = three_holes("_ _ _", "_ _ _")
+const finished_file = three_holes("4 6 8", "5 7 9")
+
+fn open_saved(contents: Str) -> HostProcess {
+  write_file("round.json", contents)
+  app = open_round()
+  press(app, "", "Gross")
+  app
+}
+
+fn delete_file() {
+  main_host().edit_disk(disk => { _ = disk.files.swap_remove("round.json") })
+  expect read_file("round.json") is none
+}
+
+// Returns what was printed once the terminal had left the full screen.
+fn printed_by(app: HostProcess) -> Text {
+  output = app.terminal_output()
+  printed = output.cut_text("\x1b[?1049l").1 else panic("it stayed on the full screen")
+  printed.replace("\r\n", "\n")
+}
+
+test "a saved card whose file was deleted is saved again at the end" with scenarios {
+  scenarios.run(main, autostart: false, () => {
+    app = open_saved(blank_file)
+    press(app, "456789", "Finished, and saved")
+    delete_file()
+    app.type_text("q")
+    expect app.wait_for_exit(1s) == 0
+    expect read_file("round.json") == finished_file and file_has("results")
+  })
+}
+
+test "a saved card whose file was replaced is printed at the end" with scenarios {
+  scenarios.run(main, autostart: false, () => {
+    app = open_saved(blank_file)
+    press(app, "456789", "Finished, and saved")
+    write_file("round.json", blank_file)
+    app.type_text("q")
+    expect app.wait_for_exit(1s) == 1
+    expect read_file("round.json") == blank_file and printed_by(app).contains(finished_file)
+  })
+}
+
+test "a run that has saved nothing leaves its file alone, and prints nothing" with scenarios {
+  scenarios.run(main, autostart: false, () => {
+    app = open_saved(finished_file)
+    other: Text? = each(none, blank_file)
+    if other is some(contents) { write_file("round.json", contents) } else { delete_file() }
+    app.type_text("q")
+    expect app.wait_for_exit(1s) == 0
+    expect read_file("round.json") == other and printed_by(app) == ""
+  })
+}
+
 test "a card that was finished by hand gets its results" with scenarios {
   scenarios.run(main, autostart: false, () => {
     ann = `{"name":"Ann\u001b[2J","handicap":0,"scores":[{"holed":4}]}`
@@ -221,20 +281,13 @@ test "a card that was finished by hand gets its results" with scenarios {
   })
 }
 
-// Types a score on a card that has this name and can't be saved, and quits. Returns what's printed
-// once the terminal has left the full screen.
+// Types a score on a card that has this name and can't be saved, and quits. Returns what's printed.
 fn printed_for(name: Str) -> Text {
-  write_file(
-    "round.json",
-    card_file.to_json(Card.new([1], [player(name, 0, "_"), player("Bob", 0, "_")])),
-  )
-  app = open_round()
-  press(app, "", "Gross")
+  app = open_saved(card_file.to_json(Card.new([1], [player(name, 0, "_"), player("Bob", 0, "_")])))
   set_disk_fault(:full)
   app.type_text("4q")
   expect app.wait_for_exit(2s) == 1
-  output = app.terminal_output()
-  output.cut_text("\x1b[?1049l").1 else panic("it stayed on the full screen")
+  printed_by(app)
 }
 
 test "a name can't clear the terminal when the card is printed" with scenarios {
