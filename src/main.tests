@@ -267,6 +267,80 @@ test "a run that has saved nothing leaves its file alone, and prints nothing" wi
   })
 }
 
+// What happens during a run: a score is typed, or something else gets at the file.
+type Happening = score | delete | put_other_card | put_other_text | truncate
+
+type Happenings = List<Happening> where it.size <= 4
+
+type WayOut = q | ctrl_q | ctrl_c | hup | term | int
+
+// Ends the run, and returns its exit code if the card was saved and if it wasn't.
+fn leave(app: HostProcess, way: WayOut) -> (Int, Int) {
+  match way {
+    :q => app.type_text("q")
+    :ctrl_q => app.type_text("e\x11")
+    :ctrl_c => app.type_text("\x03")
+    :hup => app.signal(:hup)
+    :term => app.signal(:term)
+    :int => app.signal(:int)
+  }
+
+  match way {
+    :q | :ctrl_q => (0, 1)
+    :ctrl_c => (130, 1)
+    :hup => (129, 129)
+    :term => (143, 143)
+    :int => (130, 130)
+  }
+}
+
+// Returns the file for three holes, once this many 4s have been typed.
+fn file_with_fours(count: Int) -> Text {
+  rows = [0, 1].map(row => {
+    List.filled_by(3, hole => if 2 * hole + row < count { "4" } else { "_" }).join(" ")
+  })
+
+  three_holes(rows[0], rows[1])
+}
+
+test "whatever happens to the file, at the end my scores are in it or are printed" (
+  happenings: Happenings,
+  first_score_at: u8,
+  way: WayOut,
+) with scenarios {
+  scenarios.run(main, autostart: false, () => {
+    app = open_saved(blank_file)
+    var steps: List<Happening> = happenings, typed = 0, theirs: Text? = none
+    steps.insert(first_score_at % (steps.size + 1), :score)
+    for step in steps {
+      match step {
+        :score => {
+          app.type_text("4")
+          typed += 1
+        }
+        :delete => theirs = none
+        :put_other_card => theirs = finished_file
+        :put_other_text => theirs = "shopping list"
+        :truncate => theirs = ""
+      }
+
+      if step is :delete { delete_file() }
+      if step is not :score and theirs is some(contents) { write_file("round.json", contents) }
+      scenarios.wait(300ms)
+    }
+
+    (if_saved, if_printed) = leave(app, way)
+    exit_code = app.wait_for_exit(2s)
+    if theirs is none {
+      expect read_file("round.json") == file_with_fours(typed)
+      expect exit_code == if_saved and printed_by(app) == ""
+    } else {
+      expect read_file("round.json") == theirs
+      expect exit_code == if_printed and printed_by(app).contains(file_with_fours(typed))
+    }
+  })
+}
+
 test "a card that was finished by hand gets its results" with scenarios {
   scenarios.run(main, autostart: false, () => {
     ann = `{"name":"Ann\u001b[2J","handicap":0,"scores":[{"holed":4}]}`
