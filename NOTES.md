@@ -26,6 +26,7 @@ carry on with FILE, changes nothing and exits with 1.
 9. My new round has the earlier card's course, players and choices, except for what I correct.
 10. No score or result comes over from the earlier card, and its file is only read.
 11. If the box that I've selected is blank and is still on the card, a correction leaves me on it.
+12. When I quit, the scores that I typed are in the file or are printed.
 
 ## Other rules
 - A course has any number of holes. Its ranks must differ but may have gaps, so nine holes can keep
@@ -98,3 +99,7 @@ carry on with FILE, changes nothing and exits with 1.
   holds the very card that's being saved. If the card still can't be saved at the end, it's printed,
   with any control characters in its names replaced. The exit code is then 1, unless a signal ended
   the run.
+- A run that has saved the card looks at the file again when it ends, in any way that saves. A
+  missing file is saved again. If it can't be read, or has changed by so much as a byte, it's left
+  alone and the card is printed, as above. A run that has nothing to save, and has saved nothing,
+  doesn't look.

@@ -12,7 +12,9 @@ and the same command carries on from it. Once every box is filled, the file also
 result, as JSON.
 
 While the screen says that the card isn't saved, closing the window loses the unsaved scores,
-whereas quitting prints them.
+whereas quitting prints them. A run that has saved the card looks at the file again as it ends. If
+the file has gone, it's saved again. If it now holds anything else, it's left alone and the card is
+printed, which you won't see if you close the window.
 
 ## Using it
 First enter each hole's rank in playing order, such as `7 15 1 11 3 17 9 13 5`, and each player's
@@ -123,8 +125,8 @@ panic.
   choices that were ticked. Each listed match is between the players in those rows, even if an empty
   row has closed up.
 - **Saving.** After a save, the card counts as saved exactly when the write succeeded, and otherwise
-  there's a problem to show. No other code writes a file. This says nothing of what happens to the
-  file afterwards: if it's deleted or replaced, the card still counts as saved.
+  there's a problem to show. No other code writes a file. Noticing at the end that the file has
+  since been deleted or replaced is only tested.
 
 ## What's only tested
 The proofs stop at the terminal, at the file's contents and at the text in the form.
@@ -152,3 +154,5 @@ The proofs stop at the terminal, at the file's contents and at the text in the f
 - When the card is saved, that a failed save is shown, and that another run's scores aren't saved
   over, are tested on a simulated machine, with a failing disk, crashes, power cuts, signals and two
   runs on one file.
+- That the scores are in the file or are printed at the end is tested there too, with generated runs
+  in which the file is deleted or replaced.

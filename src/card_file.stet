@@ -57,8 +57,11 @@ pub type CardFile {
   pub readonly card: Card? = none,
   // Why the latest save failed, if it did.
   pub readonly problem: Text? = none,
-  // The file was edited by hand, so its results may not follow from its scores.
-  is_edited: Bool = false,
+  // The file may not be what saving `card` would write. It was edited by hand before it was opened,
+  // or it has gone or changed since it was saved.
+  is_stale: Bool = false,
+  // A save has succeeded in this run.
+  has_saved: Bool = false,
   // The contents that this run last read or wrote.
   last_seen: List<u8>? = none,
   // What a save was writing when it failed, since it may still have replaced the file.
@@ -73,12 +76,22 @@ pub fn CardFile.new() -> CardFile { CardFile {} }
 pub fn CardFile.open(path: Path) -> CardFile {
   contents = io.read(path) catch io.Error { reason: :missing, .. } { return CardFile.new() }
   card = from_json(contents)
-  CardFile { card, is_edited: to_json(card).bytes != contents, last_seen: contents }
+  CardFile { card, is_stale: to_json(card).bytes != contents, last_seen: contents }
 }
 
 // After a failed save the file's contents aren't known, even if the card has been changed back.
 pub fn CardFile.holds(self, card: Card) -> Bool {
-  @problem is none and not @is_edited and @card == card
+  @problem is none and not @is_stale and @card == card
+}
+
+// If this run has saved the file, its card counts as saved only if the file is still as it was
+// left. This only reads, so a file that's intact needs no room on the disk and no turn to save.
+pub fn CardFile.look_again(edit self, path: Path) {
+  if not @has_saved { return }
+
+  // Whatever stops it from being read is for the next save to mend or report.
+  found: List<u8>? = io.read(path) catch _ { none }
+  if found != @last_seen { @is_stale = true }
 }
 
 // Sets `problem` if it fails. It won't save over scores that another run has put in the file.
@@ -110,5 +123,5 @@ pub fn CardFile.save(edit self, path: Path, card: Card) {
     return
   }
 
-  self = CardFile { card, last_seen: contents }
+  self = CardFile { card, has_saved: true, last_seen: contents }
 }

@@ -84,7 +84,8 @@ fn main() -> u8 {
     io.report(1, "scorecard: can't use the terminal: {e}")
   }
 
-  // The last changes are saved however the screen ended.
+  // However the screen ended, the last changes are saved, and so is a card whose file has gone.
+  state.file.look_again(path)
   card = state.unsaved_card() else return exit_code
   state.file.save(path, card)
   problem = state.file.problem else return exit_code

@@ -267,6 +267,33 @@ test "a run that has saved nothing leaves its file alone, and prints nothing" wi
   })
 }
 
+test "a saved card that's still in its file needs no room at the end" with scenarios {
+  scenarios.run(main, autostart: false, () => {
+    app = open_saved(blank_file)
+    press(app, "456789", "Finished, and saved")
+    set_disk_fault(:full, optional: true)
+    app.type_text("q")
+    expect app.wait_for_exit(1s) == 0
+    expect read_file("round.json") == finished_file and printed_by(app) == ""
+  })
+}
+
+test "a saved card is printed if its file can't be read or made again" with scenarios {
+  scenarios.run(main, autostart: false, () => {
+    app = open_saved(blank_file)
+    press(app, "456789", "Finished, and saved")
+    if each(false, true) {
+      main_host().edit_disk(disk => { disk.denied = ["round.json"] })
+    } else {
+      delete_file()
+      set_disk_fault(:full)
+    }
+
+    app.type_text("q")
+    expect app.wait_for_exit(1s) == 1 and printed_by(app).contains(finished_file)
+  })
+}
+
 // What happens during a run: a score is typed, or something else gets at the file.
 type Happening = score | delete | put_other_card | put_other_text | truncate
 
