@@ -18,6 +18,7 @@ const right = "\x1b[C"
 const left = "\x1b[D"
 const home = "\x1b[H"
 const backspace = "\x7f"
+const ctrl_h = "\x08"
 const escape = "\x1b"
 
 // Sets up the card in samples.tests, with no scores.
@@ -136,6 +137,11 @@ test "Backspace reaches back over a key that does nothing, but not over a change
 
 test "Backspace twice in the last box erases only that one" {
   check_keys("456789{backspace}{backspace}", "4 6 8", "5 7 _", "Hole 3: Bob")
+}
+
+test "Backspace works on the card when it's sent as Ctrl-H" {
+  check_keys("4{ctrl_h}5", "5 _ _", "_ _ _", "Hole 1: Bob")
+  check_keys("456h{ctrl_h.repeat(30)}", "4 _ _", "5 _ _", "Hole 2: Ann")
 }
 
 // Goes from the form's first field to its button, past two players, and presses it.
