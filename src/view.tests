@@ -619,6 +619,35 @@ test "the largest numbers that a file can hold don't overflow" {
   expect card.totals().map(total => total?.net) == [4_294_967_295, -2_147_483_646]
 }
 
+// The keys that terminals send in more than one way, and a few to use between them.
+table SentKey | usual: Str | others: Str {
+  backspace   | "\x7f"     | "\x08"
+  enter       | "\r"       | "\x1bOM"
+  up          | "\x1b[A"   | "\x1bOA"
+  down        | "\x1b[B"   | "\x1bOB"
+  right       | "\x1b[C"   | "\x1bOC"
+  left        | "\x1b[D"   | "\x1bOD"
+  home        | "\x1b[H"   | "\x1bOH \x1b[1~ \x1b[7~"
+  end         | "\x1b[F"   | "\x1bOF \x1b[4~ \x1b[8~"
+  one         | "1"        | "1"
+  four        | "4"        | "4"
+  next_match  | "m"        | "m"
+  open_form   | "e"        | "e"
+}
+
+type SentKeys = List<(SentKey, u8)> where it.size <= 20
+
+test "a key does the same on either screen, however the terminal sends it" (keys: SentKeys) {
+  var usual = "{submit_three}45", other = "{submit_three}45"
+  for (key, pick) in keys {
+    codes = key.others.words().list()
+    usual.add(key.usual)
+    other.add(codes[pick % codes.size])
+  }
+
+  expect new_round_after(last_week(), other) == new_round_after(last_week(), usual)
+}
+
 test "no keys break either screen, at any size" (choices: List<u8>, columns: u8, rows: u8) {
   keys = [
     "1",
