@@ -38,7 +38,7 @@ carry on with FILE, changes nothing and exits with 1.
 - Straight after a score is typed, Backspace erases it and selects its box, whatever the next box
   holds. What the box held earlier doesn't come back. At any other time it does what Delete does.
 - A score is typed by `2` to `9`, the two digits of 10 to 19, `x`, or a `1`, with or without the
-  Enter that finishes it. On the card, Tab counts as Enter.
+  Enter that finishes it. On the card, Tab counts as Enter, and Ctrl-H as Backspace.
 - "Straight after" ends with an arrow, Home, End or any other Enter, even one that stops at the
   card's edge. It also ends with Backspace, Delete, a `+` or `-` that changes a score, submitting
   the form, or quitting. Keys that do nothing don't end it, and nor does a form that's cancelled,

@@ -28,7 +28,7 @@ name and handicap. Enter goes to the next field. Then type the scores, a hole at
 | `+`, `-` | Changes the selected score by one, which is also the way to 20 or more |
 | Arrows, Home, End, Enter | Move about the card |
 | Delete | Erases the selected score |
-| Backspace | Straight after you type a score, erases it and goes back to its box. Otherwise it's the same as Delete |
+| Backspace, Ctrl-H | Straight after you type a score, erases it and goes back to its box. Otherwise it's the same as Delete |
 | `m` | Shows the next match, and after the last one the usual card |
 | `e` | Corrects the ranks, names, handicaps or matches. Esc cancels |
 | `q` | Quits. In the form, it's Ctrl-Q |
@@ -147,7 +147,8 @@ The proofs stop at the terminal, at the file's contents and at the text in the f
 - That the scores and the choices come back from the file as they were saved is tested with
   generated ones.
 - Reading keys from the terminal, and where the arrows, Home and End go, are tested against a plain
-  model of the table above. Which keys open, cancel and submit the form is tested by examples.
+  model of the table above. Ctrl-H, and other terminals' codes for the same keys, are tested against
+  the usual ones. Which keys open, cancel and submit the form is tested by examples.
 - The layout of both screens is tested mostly by examples.
 - What `--from` opens and refuses, and that the earlier file doesn't change, are tested on a
   simulated machine.

@@ -30,7 +30,14 @@ pub fn show(edit scoring: Scoring, file: CardFile, shown_match: Size? = none) {
     "1-9 score  x pick up  +/- adjust  arrows  Bksp erase  m match  e setup  q quit",
     style: ui.theme().muted,
   )
-  ui.on_event(event => event is :key(key, :plain) and press(edit scoring, key))
+  ui.on_event(event => plain_key(event) is some(key) and press(edit scoring, key))
+}
+
+// Some terminals send Backspace as Ctrl-H.
+table plain_key(event: tui.Event) -> tui.Key? {
+  :key(key, :plain)       => key
+  :key(:char('h'), :ctrl) => :backspace
+  else                    => none
 }
 
 fn title(card: Card, is_complete: Bool, shown_match: Size?) -> Text {
