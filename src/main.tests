@@ -368,6 +368,26 @@ test "whatever happens to the file, at the end my scores are in it or are printe
   })
 }
 
+const ctrl_z = "\x1a"
+
+// Types the keys and Ctrl-Z with no pause. The simulated machine resumes a program at once, so this
+// waits long enough for it to give the terminal back, and too short a time for the timer to save.
+fn suspend_after(app: HostProcess, keys: Str) {
+  times_left = app.terminal_output().count("\x1b[?1049l")
+  app.type_text("{keys}{ctrl_z}")
+  scenarios.wait(20ms)
+  expect app.terminal_output().count("\x1b[?1049l") == times_left + 1
+}
+
+test "scores that are typed just before Ctrl-Z are saved before it suspends" with scenarios {
+  scenarios.run(main, autostart: false, () => {
+    app = open_saved(blank_file)
+    suspend_after(app, "45")
+    expect read_file("round.json") == three_holes("4 _ _", "5 _ _")
+    press(app, "", "Hole 2: Ann")
+  })
+}
+
 test "a card that was finished by hand gets its results" with scenarios {
   scenarios.run(main, autostart: false, () => {
     ann = `{"name":"Ann\u001b[2J","handicap":0,"scores":[{"holed":4}]}`

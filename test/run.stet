@@ -1,5 +1,5 @@
 // Plays a round of 18 holes in the built program, PROGRAM, on a terminal of its own, and checks
-// what it draws and saves. Then it starts the next round from that card.
+// what it draws and saves. Then it starts the next round from that card, and suspends that one.
 import exec
 import io
 import net
@@ -83,7 +83,26 @@ fn start_next_round() {
   if io.read("round.json") != earlier { panic("it changed the earlier card") }
 }
 
+// Only a shell with job control really stops the program. This one resumes it at the next Enter.
+fn suspend_after_scores() {
+  script = exec.any_argument(`"$PROGRAM" next.json; echo "back in the shell"; read line; fg`)
+  :started(child) = exec.start("sh -mc {script}", on_terminal()) else panic("it didn't start")
+  terminal = Exec.stream(child, :input) else panic("it has no terminal")
+  var screen = tui.Pane.new(80, 24, 0)
+  wait_for(terminal, edit screen, "Hole 1: Ann")
+  terminal.add("4567\x1a".bytes)
+  wait_for(terminal, edit screen, "back in the shell")
+  while_suspended = io.read_text("next.json")
+
+  terminal.add("\r".bytes)
+  screen = tui.Pane.new(80, 24, 0)
+  wait_for(terminal, edit screen, "Hole 2: Ann")
+  quit(child, terminal)
+  if while_suspended.count(`"holed"`) != 4 { panic("it was suspended with scores unsaved") }
+}
+
 fn main() {
   play_round()
   start_next_round()
+  suspend_after_scores()
 }
