@@ -388,6 +388,37 @@ test "scores that are typed just before Ctrl-Z are saved before it suspends" wit
   })
 }
 
+table Typing | keys: Str {
+  score      | "4"
+  one        | "1"
+  pick_up    | "x"
+  penalty    | "\x1b[A+"
+  erase      | "\x7f"
+  open_form  | "e"
+  add_hole   | "e 9\r\r\r\r\r\r\r"
+}
+
+// Each key is followed by a pause of this many milliseconds, so the timer may have saved some.
+type Typings = List<(Typing, u8)> where it.size <= 5
+
+test "whatever was typed, Ctrl-Z leaves nothing for the end of the run to save" (
+  earlier: Typings,
+  last: Typing,
+) with scenarios {
+  scenarios.run(main, autostart: false, () => {
+    app = open_saved(three_holes("4 _ _", "_ _ _"))
+    for (typing, pause) in earlier {
+      app.type_text(typing.keys)
+      scenarios.wait(Duration.from_ms(pause))
+    }
+
+    suspend_after(app, last.keys)
+    while_suspended = read_file("round.json")
+    app.type_text("\x03")
+    expect app.wait_for_exit(1s) == 130 and read_file("round.json") == while_suspended
+  })
+}
+
 test "a card that was finished by hand gets its results" with scenarios {
   scenarios.run(main, autostart: false, () => {
     ann = `{"name":"Ann\u001b[2J","handicap":0,"scores":[{"holed":4}]}`
