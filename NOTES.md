@@ -92,8 +92,8 @@ carry on with FILE, changes nothing and exits with 1.
   saved again when it's opened, with its results worked out afresh.
 - A file with choices that the form would refuse isn't a valid card. One with no choices has the
   defaults. With the defaults, neither the choices nor a result's part are written.
-- A change is saved within a fifth of a second, and at the end. A kill or a power cut in that time
-  loses it.
+- A change is saved within a fifth of a second, before Ctrl-Z suspends the program, and at the end.
+  A kill or a power cut in that time loses it. Ctrl-Z suspends even if the save fails.
 - If a save fails, the top row of either screen says so, scoring goes on and the save is tried
   again. A file that something else has changed since it was opened isn't saved over, unless it
   holds the very card that's being saved. If the card still can't be saved at the end, it's printed,

@@ -32,6 +32,7 @@ name and handicap. Enter goes to the next field. Then type the scores, a hole at
 | `m` | Shows the next match, and after the last one the usual card |
 | `e` | Corrects the ranks, names, handicaps or matches. Esc cancels |
 | `q` | Quits. In the form, it's Ctrl-Q |
+| Ctrl-Z | Saves any change to the card, and then suspends the program |
 
 "Straight after" lasts until you move, erase, change a score with `+` or `-`, submit the form or
 quit. The Enter that finishes a hole in one isn't a move. Backspace leaves the box blank, and
@@ -157,3 +158,4 @@ The proofs stop at the terminal, at the file's contents and at the text in the f
   runs on one file.
 - That the scores are in the file or are printed at the end is tested there too, with generated runs
   in which the file is deleted or replaced.
+- That Ctrl-Z saves first is tested with generated keys, and in the built program under a shell.

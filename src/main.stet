@@ -47,6 +47,15 @@ fn run_on_screen(path: Path, edit state: State) -> u8 {
       if draft.unsaved_card() is some(card) and ui.every("save", save_interval) {
         draft.file.save(path, card)
       }
+
+      // The timer can't run while the program is suspended, so save before passing Ctrl-Z on.
+      ui.intercept_keys(event => {
+        if event is :key(:char('z'), :ctrl) and draft.unsaved_card() is some(card) {
+          draft.file.save(path, card)
+        }
+
+        false
+      })
     })
   })
 

@@ -370,21 +370,49 @@ test "whatever happens to the file, at the end my scores are in it or are printe
 
 const ctrl_z = "\x1a"
 
-// Types the keys and Ctrl-Z with no pause. The simulated machine resumes a program at once, so this
-// waits long enough for it to give the terminal back, and too short a time for the timer to save.
-fn suspend_after(app: HostProcess, keys: Str) {
-  times_left = app.terminal_output().count("\x1b[?1049l")
+fn is_on_full_screen(app: HostProcess) -> Bool {
+  app.terminal_output().count("\x1b[?1049h") > app.terminal_output().count("\x1b[?1049l")
+}
+
+// Types the keys and Ctrl-Z with no pause. Returns what the file holds while the program is
+// suspended, and resumes it. The waits are short, since a simulated one soon resumes by itself.
+fn suspend_after(app: HostProcess, keys: Str) -> Text? {
   app.type_text("{keys}{ctrl_z}")
+  scenarios.wait(100ms)
+  saved = read_file("round.json")
+  expect not is_on_full_screen(app)
+
+  app.signal(:cont)
   scenarios.wait(20ms)
-  expect app.terminal_output().count("\x1b[?1049l") == times_left + 1
+  expect is_on_full_screen(app)
+  saved
 }
 
 test "scores that are typed just before Ctrl-Z are saved before it suspends" with scenarios {
   scenarios.run(main, autostart: false, () => {
     app = open_saved(blank_file)
-    suspend_after(app, "45")
-    expect read_file("round.json") == three_holes("4 _ _", "5 _ _")
+    expect suspend_after(app, "45") == three_holes("4 _ _", "5 _ _")
     press(app, "", "Hole 2: Ann")
+  })
+}
+
+test "Ctrl-Z suspends even if the save fails, and tries it again the next time" with scenarios {
+  scenarios.run(main, autostart: false, () => {
+    app = open_saved(blank_file)
+    set_disk_fault(:full)
+    expect suspend_after(app, "45") == blank_file and screen(app).contains("Not saved")
+
+    set_disk_fault(:ok)
+    expect suspend_after(app, "") == three_holes("4 _ _", "5 _ _")
+  })
+}
+
+test "Ctrl-Z doesn't disturb a waiting 1 or Backspace" with scenarios {
+  scenarios.run(main, autostart: false, () => {
+    app = open_saved(blank_file)
+    expect suspend_after(app, "1") == three_holes("1 _ _", "_ _ _")
+    expect suspend_after(app, "25") == three_holes("12 _ _", "5 _ _")
+    expect suspend_after(app, "\x7f") == three_holes("12 _ _", "_ _ _")
   })
 }
 
@@ -412,8 +440,7 @@ test "whatever was typed, Ctrl-Z leaves nothing for the end of the run to save" 
       scenarios.wait(Duration.from_ms(pause))
     }
 
-    suspend_after(app, last.keys)
-    while_suspended = read_file("round.json")
+    while_suspended = suspend_after(app, last.keys)
     app.type_text("\x03")
     expect app.wait_for_exit(1s) == 130 and read_file("round.json") == while_suspended
   })
