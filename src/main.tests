@@ -460,6 +460,16 @@ test "a card that was finished by hand gets its results" with scenarios {
   })
 }
 
+test "a saved card whose names the form would refuse can still be scored" with scenarios {
+  scenarios.run(main, autostart: false, () => {
+    name = each("Ann\u{200b}", "\u{200b}")
+    app = open_saved(blank_file.replace("Bob", name))
+    app.type_text("456789q")
+    expect app.wait_for_exit(1s) == 0
+    expect read_file("round.json") == finished_file.replace("Bob", name)
+  })
+}
+
 // Types a score on a card that has this name and can't be saved, and quits. Returns what's printed.
 fn printed_for(name: Str) -> Text {
   app = open_saved(card_file.to_json(Card.new([1], [player(name, 0, "_"), player("Bob", 0, "_")])))

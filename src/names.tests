@@ -9,3 +9,4 @@ fn fitted(names: [Str]) -> List<Text> {
 expect fitted(["Michaela", "Bartholomew"]) == ["Michaela", "Barthol…"]
 expect fitted(["Michael Boyd", "Michael Shaw", "Michael"]) == ["M.B.", "M.S.", "Michael"]
 expect fitted(["Ann", "Michael Boyd", "Michael Bell"]) == ["Ann", "#2 Mich…", "#3 Mich…"]
+expect fitted(["Mi\u{200b}chael Boyd", "Michael Shaw"]) == ["M.B.", "M.S."]

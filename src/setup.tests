@@ -33,6 +33,27 @@ test "a mistake in the players is named" {
   expect mistake_in(form("1", [("Ann", handicap)])).starts_with("Ann needs a handicap")
 }
 
+test "names that differ only in what can't be seen are refused" {
+  (first, second) = each(
+    ("Ann", "Ann\u{200b}"),
+    ("Ann", "A\u{ad}nn"),
+    ("Ann Lee", "Ann\u{a0}Lee"),
+    ("Ann Lee", "Ann  Lee"),
+  )
+  expect mistake_in(form("1", [(first, "0"), (second, "0")])) == "Two players are named {second}."
+}
+
+test "a name with nothing to see is no name" {
+  expect mistake_in(form("1", [("Ann", "0"), ("Bob", "0"), ("\u{200b}", "7")]))
+    == "The handicap 7 has no name beside it."
+}
+
+test "names that can be told apart are accepted, and kept as they were typed" {
+  (first, second) = each(("Jose", "José"), ("Ann Lee", "AnnLee"), ("Ann\u{200b}", "Bob  Ray"))
+  expect form("1", [(first, "0"), (second, "0")]).to_card().players
+    == [player(first, 0, "_"), player(second, 0, "_")]
+}
+
 expect parse_handicap("-2") == -2
 
 test "a handicap reads back as it's shown" (handicap: Handicap) {
