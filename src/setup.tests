@@ -1,3 +1,4 @@
+import extra/tui
 import ./model
 import ./samples { Agreement, Sketch, Stage, finished_card, four_ball, last_week, listing, player }
 
@@ -52,6 +53,62 @@ test "names that can be told apart are accepted, and kept as they were typed" {
   (first, second) = each(("Jose", "José"), ("Ann Lee", "AnnLee"), ("Ann\u{200b}", "Bob  Ray"))
   expect form("1", [(first, "0"), (second, "0")]).to_card().players
     == [player(first, 0, "_"), player(second, 0, "_")]
+}
+
+// Pieces of a name, each with what a reader takes it for, apart from its case.
+table Piece      | typed: Str        | seen: Str {
+  e              | "e"               | "e"
+  capital_e      | "E"               | "e"
+  accented_e     | "é"               | "é"
+  e_and_accent   | "e\u{301}"        | "é"
+  parted_accent  | "e\u{34f}\u{301}" | "é"
+  space          | " "               | " "
+  tab            | "\t"              | " "
+  no_break_space | "\u{a0}"          | " "
+  wide_space     | "\u{3000}"        | " "
+  braille_blank  | "\u{2800}"        | " "
+  zero_width     | "\u{200b}"        | ""
+  soft_hyphen    | "\u{ad}"          | ""
+  hangul_filler  | "\u{3164}"        | ""
+  emoji_selector | "\u{fe0f}"        | ""
+}
+
+type Pieces = List<Piece> where it.size <= 5
+
+fn typed_name(pieces: [Piece]) -> Text { pieces.map(piece => piece.typed).join("") }
+
+fn seen_words(pieces: [Piece]) -> List<Text> {
+  pieces.map(piece => piece.seen).join("").words().map(word => "{word}")
+}
+
+test "names are accepted exactly when each can be seen, and seen to differ" (
+  first: Pieces,
+  second: Pieces,
+  start: Pieces,
+) {
+  (ann, bob) = (start + first, start + second)
+  filled = form("1", [(typed_name(ann), "0"), ("Cy", "0"), (typed_name(bob), "0")])
+  expect (mistake_in(filled) == "no mistake")
+    == (seen_words(ann) != [] and seen_words(bob) != [] and seen_words(ann) != seen_words(bob))
+}
+
+fn drawn(name: Str) -> Text {
+  var frame = tui.Frame.new((10, 1))
+  frame.put(0, 0, name, tui.Style {})
+  frame.text()
+}
+
+test "no character that's ignorable, or that the screen leaves out, tells two names apart" {
+  for code in 0..=0x10ffff {
+    char = Char.of(u32(code)) else continue
+    is_ignorable = unicode.is_default_ignorable(char)
+    if not is_ignorable and unicode.char_width(char) > 0 { continue }
+    for name in ["{char}Ann", "A{char}nn", "Ann{char}"] {
+      if is_ignorable or drawn(name) == drawn("Ann") {
+        expect mistake_in(form("1", [("Ann", "0"), (name, "0")])).starts_with("Two players")
+      }
+    }
+  }
 }
 
 expect parse_handicap("-2") == -2
