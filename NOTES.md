@@ -27,6 +27,7 @@ carry on with FILE, changes nothing and exits with 1.
 10. No score or result comes over from the earlier card, and its file is only read.
 11. If the box that I've selected is blank and is still on the card, a correction leaves me on it.
 12. When I quit, the scores that I typed are in the file or are printed.
+13. The form never accepts two names that differ only in what can't be seen.
 
 ## Other rules
 - A course has any number of holes. Its ranks must differ but may have gaps, so nine holes can keep
@@ -43,7 +44,13 @@ carry on with FILE, changes nothing and exits with 1.
   card's edge. It also ends with Backspace, Delete, a `+` or `-` that changes a score, submitting
   the form, or quitting. Keys that do nothing don't end it, and nor does a form that's cancelled,
   even after it was refused for a mistake.
-- Players' names must differ by more than their case.
+- Players' names must differ by more than their case. The form also ignores default ignorable
+  characters and spaces at either end, and takes any run of spaces, of any kind, as one. For rule 13
+  it counts a Braille blank as a space, and ignores whatever else takes no room: format and control
+  characters, and an accent with no letter under it.
+- A name with nothing left is no name, so its row is empty unless it has a handicap. Names are saved
+  as typed, less the spaces around them. A saved card with names that the form would refuse still
+  opens and shows them as they are, but they have to be mended before its form can be submitted.
 - The form has three choices for the matches: who plays whom, full strokes or off the lowest, and
   one result or front, back and overall. The defaults are every pair, full and one.
 - A list of matches is refused for text that isn't one, a row with no player, a side of three, a

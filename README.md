@@ -44,6 +44,10 @@ Under a score, `•` is a handicap stroke, `3•` is three, and `+1` is one give
 has the points won on each hole, or `>` if they carried, and the winning score is underlined. A
 match won `3 & 2` ended three holes up with two to play.
 
+The form refuses two names that differ only in case, in the spaces between their words or in
+characters that can't be seen. Look-alike letters from different alphabets, such as a Latin and a
+Cyrillic `A`, aren't caught.
+
 A name that doesn't fit is cut. If it could then be taken for another player's, it's shown as
 initials, or failing that with the player's row on the card, as in `#2 Mich…`. Where there are
 partners, a name with a `+` in it is shown that way too.
@@ -124,7 +128,8 @@ panic.
   its tick boxes as they were. That the ranks, handicaps and list come over too is only tested.
 - **The form.** A card that's made from a form has a player for each named row, in order, and the
   choices that were ticked. Each listed match is between the players in those rows, even if an empty
-  row has closed up.
+  row has closed up. No two of its names are the same once they've been reduced to what can be seen.
+  Reducing them, which also decides whether a row has a name, is only tested.
 - **Saving.** After a save, the card counts as saved exactly when the write succeeded, and otherwise
   there's a problem to show. No other code writes a file. Noticing at the end that the file has
   since been deleted or replaced is only tested.
@@ -142,6 +147,8 @@ The proofs stop at the terminal, at the file's contents and at the text in the f
 - Drawing the figures, writing them as JSON and the order of the results' rows are tested against a
   plain model of the spec, in src/model.tests. It's given generated cards that are finished, under
   way or have gaps, with generated choices, and it checks the proved contests too.
+- Which names count as the same, or as no name, is tested with generated names, and with every
+  character that's default ignorable or takes no room on the screen.
 - That a shortened name or side can't be taken for another is tested at 80 columns, with names that
   are alike. The strokes that are drawn for a match, and which results fit, are tested against the
   model. That `m` steps on, and brings all of a match's results into view, is tested by examples.

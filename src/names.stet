@@ -1,7 +1,33 @@
-// What to call a player where there's no room for their whole name.
+// How players' names are told apart, and what to call a player where there's no room for theirs.
 import unicode
 import extra/tui { display_width, truncate }
 import ./card { Card }
+
+// This is drawn as a space, though Unicode doesn't call it one.
+const braille_blank = "\u{2800}"
+
+// Two names have the same key if they differ only in case, in their spaces or in what can't be
+// seen.
+pub fn key(name: Str) -> Text {
+  spaced = name.replace(braille_blank, " ")
+  words = unicode.words(spaced).map(word => visible_part(word)).filter(word => not word.is_empty())
+  unicode.name_key(words.join(" "))
+}
+
+// Besides what Unicode calls ignorable, the screen leaves out the other format characters, and
+// whatever takes no room, such as an accent with no letter under it.
+fn visible_part(word: Str) -> Text {
+  var kept = ""
+  for char in word.chars {
+    if not unicode.is_default_ignorable(char) and unicode.category(char) is not :format {
+      kept.push_char(char)
+    }
+  }
+
+  unicode.graphemes(kept).filter(grapheme => unicode.display_width(grapheme) > 0).join("")
+}
+
+pub fn is_blank(name: Str) -> Bool { key(name).is_empty() }
 
 // Cuts the name to fit. If what's left could be another player's, it returns the initials, and if
 // those could be too, it puts the player's number first.
@@ -53,9 +79,7 @@ fn fit_side(card: Card, side: [Text], columns: Size) -> Text {
   fit(card, side[0], columns)
 }
 
-fn begins_with(name: Str, start: Str) -> Bool {
-  unicode.name_key(name).starts_with(unicode.name_key(start))
-}
+fn begins_with(name: Str, start: Str) -> Bool { key(name).starts_with(key(start)) }
 
 fn initials(name: Str) -> Text {
   name.words().map(word => "{unicode.first_graphemes(word, 1)}.").join("")

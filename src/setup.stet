@@ -1,7 +1,8 @@
 // The form in which the course, the players and the terms of their matches are entered.
 import unicode
-import ./card { Card, Player, max_players }
+import ./card { Card, Invalid, Player, max_players }
 import ./handicap { Handicap, Rank }
+import ./names
 import ./pairing { Pairing, Side }
 import ./score { Score }
 import ./terms { Terms }
@@ -85,13 +86,18 @@ fn Row.to_player(self, hole_count: Size) -> Player? {
     if result is some(player) { @is_kept_by(player) } else { not @has_scores() }
   }
 
+  claim if succeeds { (result is none) == names.is_blank(unicode.trim(@name)) }
+  claim if succeeds and result is some(player) {
+    parse_handicap(unicode.trim(@handicap)) == player.handicap
+  }
+
   (name, number) = (unicode.trim(@name), unicode.trim(@handicap))
-  if name.is_empty() and number.is_empty() {
+  if names.is_blank(name) and number.is_empty() {
     if @scores.all(score => score is :blank) { return none }
     fail Mistake { message: "That player has scores. Erase them before you remove the player." }
   }
 
-  if name.is_empty() {
+  if names.is_blank(name) {
     fail Mistake { message: "The handicap {number} has no name beside it." }
   }
 
@@ -175,6 +181,24 @@ fn Form.pairings_for(self, players: [Player]) -> List<Pairing> {
   })
 }
 
+spec fn have_distinct_names(players: [Player]) -> Bool {
+  every a in 0..players.size {
+    every b in 0..a { names.key(players[a].name) != names.key(players[b].name) }
+  }
+}
+
+// This asks more than `Card.new` does, since a card that was saved with such names has to open.
+fn check_names(players: [Player]) {
+  claim succeeds == have_distinct_names(players)
+
+  var seen = Set<Text>()
+  for player in players {
+    if not seen.add(names.key(player.name)) {
+      fail Mistake { message: "{Invalid.repeated_name(player.name)}" }
+    }
+  }
+}
+
 pub fn Form.to_card(self) -> Card {
   // No correction loses a score, or moves it to another row or hole.
   claim if succeeds {
@@ -189,12 +213,15 @@ pub fn Form.to_card(self) -> Card {
   // The course is the form's, and the players are the rows that have a name, in order.
   claim if succeeds { result.ranks == parse_ranks(@ranks) }
   claim if succeeds {
-    named = @rows.filter(row => not unicode.trim(row.name).is_empty())
+    named = @rows.filter(row => not names.is_blank(unicode.trim(row.name)))
     result.players.size == named.size and every at, player in result.players {
       player.name == unicode.trim(named[at].name)
         and parse_handicap(unicode.trim(named[at].handicap)) == player.handicap
     }
   }
+
+  // No two of their names look the same.
+  claim if succeeds { have_distinct_names(result.players) }
 
   // The matches are the listed ones, in order, between the players in those rows.
   claim if succeeds {
@@ -219,5 +246,7 @@ pub fn Form.to_card(self) -> Card {
     has_front_and_back: @has_front_and_back,
   }
 
-  Card.new(ranks, players, terms) catch invalid { fail Mistake { message: "{invalid}" } }
+  card = Card.new(ranks, players, terms) catch invalid { fail Mistake { message: "{invalid}" } }
+  check_names(card.players)
+  card
 }

@@ -1,6 +1,7 @@
 // The screen with the form.
 import extra/term_ui as ui
 import extra/tui { Style }
+import ./names
 import ./setup { Form }
 
 const name_width: ui.Length = :fixed(24)
@@ -58,7 +59,7 @@ fn player_rows(edit form: Form) {
         width: name_width,
       ) {
         // Enter on an empty row says that there are no more players.
-        ui.focus(if row.name.is_blank() { "done" } else { "handicap {at}" })
+        ui.focus(if names.is_blank(row.name) { "done" } else { "handicap {at}" })
       }
 
       if ui.text_input("handicap {at}", edit row.handicap, placeholder: "strokes") {

@@ -48,6 +48,11 @@ test "a mistake that was mended is gone when the form is opened again" {
   expect not screen.contains("Two holes")
 }
 
+test "a row with nothing to see in it is an empty row" {
+  name = each("\u{200b}", "\u{ad}", "\u{a0}\u{3164}")
+  expect screen_after("1\rAnn\r0\rBob\r0\r{name}\r\r") == screen_after("1\rAnn\r0\rBob\r0\r\r\r")
+}
+
 test "the form leads to a card with the strokes in place" {
   screen = screen_after(setup_keys)
   expect screen.contains(" hcp 5       •  • ••  •")
@@ -336,6 +341,7 @@ table AlikeName   | text: Str {
   senior          | "Christopher Leeming Sr"
   junior          | "Christopher Leeming Snr"
   many_words      | "Christopher J R R de la Cruz"
+  hidden_space    | "Chris\u{200b}topher Day"
   wide_first      | "山田山田山田山田一郎"
   wide_second     | "山田山田山田山田二郎"
 }
