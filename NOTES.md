@@ -1,11 +1,5 @@
 # Notes
 
-## Open question
-What should `FILE --from OLD` do when FILE is already there? The ticket doesn't say. Starting afresh
-would lose FILE's scores, or change OLD if the two are one file, and carrying on would pass over
-`--from` in silence. So it's refused, even if FILE's card has no scores yet: the program says how to
-carry on with FILE, changes nothing and exits with 1.
-
 ## Rules that must always hold
 1. My strokes add up to my handicap, even when it's more than the number of holes, and I never get
    more on an easier hole than on a harder one. In each match, they add up to my handicap for that
@@ -86,6 +80,7 @@ carry on with FILE, changes nothing and exits with 1.
 - In the form, scores stay with their row and their hole's number. A player or a hole that has
   scores can't be removed until they're erased. What's typed in the form is saved only once it's
   submitted.
+- The form doesn't warn of swapped names, an added hole or a gap in the ranks.
 - Submitting a correction selects the first blank box at or after the selected one, in typing order.
   The selection stays with its row, even if that's renamed or moves up as an empty row closes. If
   there's no such box, or its player or hole was removed, the card's first blank box is selected, or
@@ -93,6 +88,8 @@ carry on with FILE, changes nothing and exits with 1.
 - `--from OLD` opens a new card's form, filled in from OLD's card at whatever stage it is. Any
   player or hole can be removed, Esc does nothing, and nothing is saved until it's submitted. As
   with any form, spaces around a name are dropped.
+- `--from` refuses a FILE that already has a card, even one with no scores. It says how to carry on
+  with FILE, changes nothing and exits with 1.
 - If OLD is missing, can't be read or isn't a valid card, the program names it and exits with 1,
   before it looks at FILE or opens the screen.
 - A file that isn't a valid card is refused and left alone. A valid FILE that was edited by hand is
@@ -106,6 +103,7 @@ carry on with FILE, changes nothing and exits with 1.
   holds the very card that's being saved. If the card still can't be saved at the end, it's printed,
   with any control characters in its names replaced. The exit code is then 1, unless a signal ended
   the run.
+- A FILE in a missing folder isn't refused at the start. The screen says "Not saved".
 - A run that has saved the card looks at the file again when it ends, in any way that saves. A
   missing file is saved again. If it can't be read, or has changed by so much as a byte, it's left
   alone and the card is printed, as above. A run that has nothing to save, and has saved nothing,

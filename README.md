@@ -7,9 +7,13 @@ agreed on, and skins (a point for winning a hole outright, carried forward after
     stet build
     tmp/main round.json
 
-A full card of 18 holes needs 80 columns and 24 rows. The card is saved in the file as it changes,
-and the same command carries on from it. Once every box is filled, the file also has every contest's
-result, as JSON.
+The results need 80 columns, and a full card of 18 holes needs 24 rows too. The card is saved in the
+file as it changes, and the same command carries on from it. Opening a file selects its first blank
+box, which may be on an earlier hole than you stopped at.
+
+Only a finished card saves results: once every box is filled, the file also has every contest's
+result, as JSON. So use `x` to fill the boxes of a player who leaves, or of a round that stops
+early.
 
 While the screen says that the card isn't saved, closing the window loses the unsaved scores,
 whereas quitting prints them. A run that has saved the card looks at the file again as it ends. If
