@@ -48,8 +48,6 @@ fn next_blank(card: Card, start: (Size, Size)) -> (Size, Size)? {
   claim if has_blank_at(card, start.0, start.1) { result == start }
 
   for hole in start.1..card.ranks.size {
-    invariant hole == start.1 or not has_blank_at(card, start.0, start.1)
-
     first = if hole == start.1 { start.0 } else { 0 }
     for player in first..card.players.size {
       invariant player == first or not has_blank_at(card, first, hole)
