@@ -90,8 +90,13 @@ pub fn CardFile.look_again(edit self, path: Path) {
   if not @has_saved { return }
 
   // Whatever stops it from being read is for the next save to mend or report.
-  found: List<u8>? = io.read(path) catch _ { none }
+  found = read_if_regular(path) catch _ { none }
   if found != @last_seen { @is_stale = true }
+}
+
+// Reading a named pipe would wait for ever.
+fn read_if_regular(path: Path) -> List<u8>? {
+  if io.stat(path)?.kind == :file { io.read(path) } else { none }
 }
 
 // Sets `problem` if it fails. It won't save over scores that another run has put in the file.

@@ -1,5 +1,6 @@
 // Plays a round of 18 holes in the built program, PROGRAM, on a terminal of its own, and checks
-// what it draws and saves. Then it starts the next round from that card, and suspends that one.
+// what it draws and saves. Then it starts the next round from that card, and tries what only a real
+// machine has: job control and a named pipe.
 import exec
 import io
 import net
@@ -25,12 +26,13 @@ fn on_terminal() -> exec.Start {
   }
 }
 
-fn quit(child: exec.Child, terminal: net.Conn) {
+fn quit(child: exec.Child, terminal: net.Conn, exit_code: Int = 0) {
   terminal.add("q".bytes)
 
   // Read to the end, since it can't end while the terminal's buffer is full.
   while tasks.limit_waits(10s, () => terminal.next()) is not none {}
-  if not exec.wait_for_end(child) is :exited(0) { panic("it didn't end cleanly") }
+  :exited(code) = exec.wait_for_end(child) else panic("it didn't exit")
+  if code != exit_code { panic("it exited with {code}") }
 }
 
 fn play_round() {
@@ -101,8 +103,24 @@ fn suspend_after_scores() {
   if while_suspended.count(`"holed"`) != 4 { panic("it was suspended with scores unsaved") }
 }
 
+// The last look at the file mustn't wait for a pipe that has taken its place.
+fn replace_file_with_pipe() {
+  program = settings.program("PROGRAM") else panic("PROGRAM isn't set")
+  :started(child) = exec.start("{program} piped.json", on_terminal()) else panic("it didn't start")
+  terminal = Exec.stream(child, :input) else panic("it has no terminal")
+  var screen = tui.Pane.new(80, 24, 0)
+  wait_for(terminal, edit screen, "Course")
+  terminal.add("1\rAnn\r0\rBob\r0\r\r\r45".bytes)
+  wait_for(terminal, edit screen, "Finished, and saved")
+
+  io.remove("piped.json")
+  _ = exec.output("mkfifo piped.json", timeout: 10s)
+  quit(child, terminal, exit_code: 1)
+}
+
 fn main() {
   play_round()
   start_next_round()
   suspend_after_scores()
+  replace_file_with_pipe()
 }
