@@ -49,7 +49,7 @@ fn run_on_screen(path: Path, edit state: State) -> u8 {
       }
 
       // The timer can't run while the program is suspended, so save before passing Ctrl-Z on.
-      ui.intercept_keys(event => {
+      ui.on_event(event => {
         if event is :key(:char('z'), :ctrl) and draft.unsaved_card() is some(card) {
           draft.file.save(path, card)
         }
