@@ -48,8 +48,8 @@ Under a score, `•` is a handicap stroke, `3•` is three, and `+1` is one give
 has the points won on each hole, or `>` if they carried, and the winning score is underlined. A
 match won `3 & 2` ended three holes up with two to play.
 
-The form refuses two names that differ only in case, in the spaces between their words or in
-characters that can't be seen. Look-alike letters from different alphabets, such as a Latin and a
+The form refuses two names that differ only in case or in characters that can't be seen, and it
+takes any run of spaces as one. Look-alike letters from different alphabets, such as a Latin and a
 Cyrillic `A`, aren't caught.
 
 A name that doesn't fit is cut. If it could then be taken for another player's, it's shown as
