@@ -58,8 +58,8 @@ partners, a name with a `+` in it is shown that way too.
 
 ## Matches
 Unless you choose otherwise, every pair has one match, with full strokes. In the form, **Ctrl-O**
-goes to three choices, which Enter and Tab otherwise pass over. Enter then goes through them, and
-Space ticks a box. They're saved with the card, and can be corrected mid-round.
+goes to three choices, which Enter, Tab and Shift-Tab otherwise pass over. Enter then goes through
+them, and Space ticks a box. They're saved with the card, and can be corrected mid-round.
 - **Who plays whom** is a list of the form's rows, such as `1+2 v 3+4, 1v3`. A side is one or two
   players, and its score on a hole is its best adjusted score.
 - **Off the lowest,** each player's handicap for a match is their own less the lowest in that match.

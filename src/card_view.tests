@@ -96,7 +96,7 @@ fn Paper.write_and_go_on(edit self, score: Score) {
   @go_to(@at + 1)
 }
 
-// Returns the box that Backspace would reach back to after this key, by the rules in NOTES.md.
+// Returns the box that Backspace would reach back to after this key. README.md has the rule.
 fn Paper.just_typed_after(self, key: Keystroke) -> Int? {
   match key {
     :one | :four | :nine | :pick_up | :capital_x => @at
