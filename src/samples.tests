@@ -18,6 +18,19 @@ pub fn player(name: Str, handicap: Handicap, boxes: Str) -> Player {
   Player { name, handicap, scores: scores(boxes) }
 }
 
+// Returns the ranks of a course whose holes get easier from the first to the last.
+pub fn ranks_in_order(hole_count: Size) -> List<Rank> {
+  List.filled_by(hole_count, at => Rank(at + 1))
+}
+
+// Returns a card with no scores, on which every handicap is 0.
+pub fn blank_card(golfers: [Str] = ["Ann", "Bob"], hole_count: Size = 3) -> Card {
+  Card.new(
+    ranks_in_order(hole_count),
+    golfers.map(name => player(name, 0, "_ ".repeat(hole_count))),
+  )
+}
+
 // The adjusted scores are:
 //
 //     Ann  4 4 3 5
@@ -53,7 +66,7 @@ pub fn last_week() -> Card {
 // Ann wins the first ten holes of 18, and Bob wins the rest.
 pub fn comeback() -> Card {
   players = [player("Ann", 0, "4 ".repeat(18)), player("Bob", 0, "5 ".repeat(10) + "3 ".repeat(8))]
-  Card.new(List.filled_by(18, at => Rank(at + 1)), players, Terms { has_front_and_back: true })
+  Card.new(ranks_in_order(18), players, Terms { has_front_and_back: true })
 }
 
 // The scores are close together, so that ties are common.

@@ -1,16 +1,16 @@
-// A Session runs the view with no terminal.
-import system { FakeDisk }
 import ./card { Card }
-import ./handicap { Rank }
 import ./model
 import ./pairing { Pairing }
 import ./samples {
-  Agreement, Sketch, Stage, every_match, four_ball, last_week, listing, player, scores,
+  Agreement, Sketch, Stage, blank_card, every_match, four_ball, last_week, listing, player,
+  ranks_in_order, scores,
 }
 import ./score { Score }
+import ./screens { Screen, full_disk }
 import ./terms { Terms }
+import ./handicap { Rank }
 
-with Fs, Disk, FileInfo, FileControl = FakeDisk.new()
+with Fs, Disk, FileInfo, FileControl = full_disk()
 
 const up = "\x1b[A"
 const down = "\x1b[B"
@@ -24,14 +24,8 @@ const escape = "\x1b"
 // Sets up the card in samples.tests, with no scores.
 const setup_keys = "2 4 1 3\rAnn\r0\rBob\r2\rCy\r5\r\r\r"
 
-// Returns the text on the screen after these keys are typed.
-fn screen_after(keys: Str) -> Text {
-  var app = App {}, session = ui.Session.new((80, 24))
-  session.send_keys(keys)
-  session
-    .render((edit provider) => with ui.View = edit provider { show(edit app, CardFile.new()) })
-    .text()
-}
+// Returns the text on the screen after these keys are typed, starting from a new card's form.
+fn screen_after(keys: Str) -> Text { Screen.new(App {}).after(keys).text }
 
 test "the form counts the holes as they're typed" {
   expect screen_after("2, 4, 1").contains("3 holes")
@@ -96,16 +90,8 @@ test "Esc leaves the card as it was" {
 // Types the keys on a blank card of three holes, and checks both players' scores and the selected
 // box.
 fn check_keys(keys: Str, ann: Str, bob: Str, selected: Str) {
-  card = Card.new([1, 2, 3], [player("Ann", 0, "_ _ _"), player("Bob", 0, "_ _ _")])
-  var app = App.new(card), session = ui.Session.new((80, 24))
-  session.send_keys(keys, uses_alt: false)
-  frame = session.render((edit provider) => with ui.View = edit provider {
-    show(edit app, CardFile.new())
-  })
-
-  scoring = app.scoring else panic("the card is gone")
-  expect scoring.card.players.map(golfer => golfer.scores) == [scores(ann), scores(bob)]
-  expect frame.text().contains(selected)
+  screen = Screen.of(blank_card()).after(keys)
+  expect screen.scores() == [scores(ann), scores(bob)] and screen.selected() == selected
 }
 
 test "Backspace twice on an old score erases nobody else's" {
@@ -162,40 +148,28 @@ test "Backspace doesn't reach back over a form that's submitted" {
   check_keys("45e{submit}{backspace}", "4 _ _", "5 _ _", "Hole 2: Ann")
 }
 
-// Types the keys on a blank card of three holes for these players. Returns their scores, and the
-// selected box as the screen names it.
-fn card_after(names: [Str], keys: Str) -> (List<List<Score>>, Text) {
-  var app = App.new(Card.new([1, 2, 3], names.map(name => player(name, 0, "_ _ _"))))
-  var session = ui.Session.new((80, 24))
-  session.send_keys(keys)
-  frame = session.render((edit provider) => with ui.View = edit provider {
-    show(edit app, CardFile.new())
-  })
-
-  scoring = app.scoring else panic("the card is gone")
-  selected = frame.text().cut_text("\nHole ").1 else panic("the form was refused: {app.mistake}")
-  (scoring.card.players.map(golfer => golfer.scores), "Hole {selected.cut_text(" gets").0}")
-}
-
 test "after a correction, scores go on from the selected box and not from an old gap" {
-  (names, keys) = (["Ann", "Bob", "Cy"], "45\r67\re\r\r\r\r\x7f1\r\r\r\r\r")
-  expect card_after(names, keys).1 == "Hole 3: Ann"
-  expect card_after(names, "{keys}89").0 == [scores("4 6 8"), scores("5 7 9"), scores("_ _ _")]
+  var screen = Screen.of(blank_card(["Ann", "Bob", "Cy"]))
+  screen.press("45\r67\re\r\r\r\r\x7f1\r\r\r\r\r")
+  expect screen.selected() == "Hole 3: Ann"
+
+  screen.press("89")
+  expect screen.scores() == [scores("4 6 8"), scores("5 7 9"), scores("_ _ _")]
 }
 
 test "the selection follows its player up the card, and starts again if they're removed" {
-  (names, remove_bob) = (["Ann", "Bob", "Cy", "Di"], "e\t\t\t\x15\t\x15\r\r\r\r\r\r")
-  expect card_after(names, "\r\r567\r{remove_bob}").1 == "Hole 2: Cy"
-  expect card_after(names, "\r\r567{remove_bob}").1 == "Hole 1: Ann"
+  (card, remove_bob) = (blank_card(["Ann", "Bob", "Cy", "Di"]), "e\t\t\t\x15\t\x15\r\r\r\r\r\r")
+  expect Screen.of(card).after("\r\r567\r{remove_bob}").selected() == "Hole 2: Cy"
+  expect Screen.of(card).after("\r\r567{remove_bob}").selected() == "Hole 1: Ann"
 }
 
 test "after the last box, a correction selects an added hole, or else the first blank box" {
-  expect card_after(["Ann", "Bob"], "\r56789e 4{submit}").1 == "Hole 4: Ann"
-  expect card_after(["Ann", "Bob"], "\r56789e{submit}").1 == "Hole 1: Ann"
+  expect Screen.of(blank_card()).after("\r56789e 4{submit}").selected() == "Hole 4: Ann"
+  expect Screen.of(blank_card()).after("\r56789e{submit}").selected() == "Hole 1: Ann"
 }
 
 test "the selection starts again if its hole is removed" {
-  expect card_after(["Ann", "Bob"], "4{right}{right}e\x7f{submit}").1 == "Hole 1: Bob"
+  expect Screen.of(blank_card()).after("4{right}{right}e\x7f{submit}").selected() == "Hole 1: Bob"
 }
 
 // Lists the boxes that aren't blank, by their holes, for each player who has any.
@@ -229,19 +203,14 @@ test "nothing that's typed in the form loses or moves a score" (
   edits: FormEdits,
 ) {
   card = sketch.card(each(2, 3, 4), stage)
-  var app = App.new(card), session = ui.Session.new((80, 24))
+  var screen = Screen.of(card)
 
   // The keys go one at a time, since a space on the button closes the form partway through an edit.
   keys = "e" + edits.map(change => change.keys).join("") + "\r".repeat(10)
   for key in keys.chars {
-    session.send_keys("{key}")
-    _ = session.render((edit provider) => with ui.View = edit provider {
-      show(edit app, CardFile.new())
-    })
-
-    scoring = app.scoring else panic("the card is gone")
-    expect written_scores(scoring.card) == written_scores(card)
-    if app.form is none { break }
+    screen.press("{key}")
+    expect written_scores(screen.scoring().card) == written_scores(card)
+    if screen.app.form is none { break }
   }
 }
 
@@ -283,7 +252,7 @@ test "Tab and Shift-Tab go round the form without stopping at the choices" {
 }
 
 test "the whole form fits on 80 by 24, with a mistake and a failed save" {
-  screen = screen_when_unsaved("round.json", "e{to_choices}1v1\r\r\r\r", 24)
+  screen = Screen.unsaved(largest_usual_card()).after("e{to_choices}1v1\r\r\r\r").text
   for text in ["Not saved", "Front, back", "the same player twice", "quit"] {
     expect screen.contains(text)
   }
@@ -304,27 +273,18 @@ test "18 holes, four players and all six matches fit on 80 by 24" {
   expect not screen.contains("…")
 }
 
-// Returns the screen after these keys are typed on the largest usual card, which a full disk has
-// kept from being saved at this path.
-fn screen_when_unsaved(path: Path, keys: Str, rows: Int) -> Text {
-  players = ["Ann", "Bob", "Cy", "Di"].map(name => player(name, 0, "_ ".repeat(18)))
-  card = Card.new(List.filled_by(18, at => Rank(at + 1)), players)
-  var app = App.new(card), file = CardFile.new(), session = ui.Session.new((80, rows))
-  Fs.free_bytes = 0
-  file.save(path, card)
-  session.send_keys(keys)
-  session.render((edit provider) => with ui.View = edit provider { show(edit app, file) }).text()
-}
+fn largest_usual_card() -> Card { blank_card(["Ann", "Bob", "Cy", "Di"], 18) }
 
 const long_name = "the-saturday-round-of-the-club-championship-for-seniors-and-their-guests.json"
 
 test "both screens say why a save failed, at any height" {
-  screen = screen_when_unsaved("./{each("round.json", long_name)}", each("", "e"), each(1..=24))
+  path: Path = "./{each("round.json", long_name)}"
+  screen = Screen.unsaved(largest_usual_card(), path, rows: each(1..=24)).after(each("", "e")).text
   expect screen.contains("Not saved") and screen.contains("the disk is full")
 }
 
 test "saying that a save failed hides no match at 80 by 24" {
-  screen = screen_when_unsaved("./{each("round.json", long_name)}", "", 24)
+  screen = Screen.unsaved(largest_usual_card(), "./{each("round.json", long_name)}").text
   expect screen.count("level, 18 left") == 6 and screen.contains("q quit")
 }
 
@@ -355,10 +315,8 @@ fn inner_words(text: Str, leading: Size, trailing: Size) -> Text {
 // Returns each label that's drawn for a player, with that player's row. The card has 18 holes, and
 // on those that have been played, every player has beaten the ones below.
 fn drawn_labels(card: Card) -> List<(Text, Int)> {
-  var app = App.new(card), session = ui.Session.new((80, 24)), labels = List<(Text, Int)>()
-  screen = session
-    .render((edit provider) => with ui.View = edit provider { show(edit app, CardFile.new()) })
-    .text()
+  var labels = List<(Text, Int)>()
+  screen = Screen.of(card).text
   cells = screen.lines().map(line => line.split_text("│").list())
   (count, is_finished) = (card.players.size, card.is_finished())
   contests = cells[2 * count + 6..]
@@ -387,7 +345,7 @@ test "nothing that stands for one player could be taken for another" (drawn: [Al
     player(names[row], 0, "{3 + row} ".repeat(played) + "_ ".repeat(18 - played))
   })
 
-  check_labels(drawn_labels(Card.new(List.filled_by(18, at => Rank(at + 1)), players)), names)
+  check_labels(drawn_labels(Card.new(ranks_in_order(18), players)), names)
 }
 
 // Checks that each label stands only for the player in its row.
@@ -450,31 +408,21 @@ test "submitting the form returns to the usual card, and cancelling it doesn't" 
   expect screen_after("{agreed_keys}mme{to_choices}\x151v2\r\r\r\r").contains("Golf scorecard")
 }
 
-// Returns the screen for each of the card's matches in turn. A failed save takes one of its rows.
-fn screens_of_matches(card: Card) -> List<Text> {
-  var app = App.new(card), file = CardFile.new(), session = ui.Session.new((80, 24))
-  Fs.free_bytes = 0
-  file.save("round.json", card)
-  card.pairings().map(_ => {
-    session.send_keys("m")
-    session.render((edit provider) => with ui.View = edit provider { show(edit app, file) }).text()
-  })
-}
-
 test "m brings all of a match's results into view, however many matches there are" {
   // Ann's and Bob's names are long enough that their results take two rows.
   var players = four_ball(Terms {}).players
   (players[0].name, players[1].name) = ("Annabelle", "Bobby")
   has_front_and_back = each(false, true)
   card = Card.new([1, 2, 3, 4], players, Terms { ..listing(every_match), has_front_and_back })
-  for at, screen in screens_of_matches(card) {
-    game = card.pairings()[at]
+  var screen = Screen.unsaved(card)
+  for at, game in card.pairings() {
+    screen.press("m")
     ours = game.first.map(row => players[row].name).join("+")
     theirs = game.second.map(row => players[row].name).join("+")
-    expect screen.contains("Match {at + 1} of 21: {ours} v {theirs} ")
-    expect screen.contains("not shown, press m)")
+    expect screen.text.contains("Match {at + 1} of 21: {ours} v {theirs} ")
+    expect screen.text.contains("not shown, press m)")
 
-    rows = screen.lines().filter_map(line => line.split_text("│").get(3))
+    rows = screen.text.lines().filter_map(line => line.split_text("│").get(3))
     results = rows.count(row => {
       words = row.words().list()
       words.size >= 3 and [words[0], words[2]].sorted() == [ours[..], theirs[..]].sorted()
@@ -498,12 +446,12 @@ test "no side could be taken for another, in a result or in the title" (drawn: [
   for spare in ["Bob", "Cy", "Di"] { names.push(spare) }
   players = names[..4].map(name => player(name, 0, "_ ".repeat(18)))
   terms = Terms { ..listing("1+2v3+4, 3v4+1, 4+2v1, 2v3"), has_front_and_back: each(false, true) }
-  card = Card.new(List.filled_by(18, at => Rank(at + 1)), players, terms)
+  card = Card.new(ranks_in_order(18), players, terms)
 
   var labels = List<(Text, Int)>()
   for game in terms.pairings {
     alone = Card.new(card.ranks, players, Terms { ..terms, pairings: [game] })
-    lines = screens_of_matches(alone)[0].lines().map(line => "{line}")
+    lines = Screen.unsaved(alone).after("m").text.lines().map(line => "{line}")
     title = lines[1].cut_text(": ").1 else panic("it names no match")
     labels.append(side_labels(title.cut_text(" ─").0, game))
     for line in lines {
@@ -522,7 +470,7 @@ test "no side could be taken for another, in a result or in the title" (drawn: [
 
 test "a name can't send commands to the terminal from a match's title" {
   card = Card.new([1], [player("Ann\x1b[2J\u{9b}", 0, "_"), player("Bob", 0, "_")])
-  screen = screens_of_matches(card)[0]
+  screen = Screen.unsaved(card).after("m").text
   expect screen.contains("Match 1 of 1: Ann") and not screen.contains("\x1b")
   expect not screen.contains("\u{9b}")
 }
@@ -536,42 +484,26 @@ test "no name or size breaks the screen for a match" (
   var players = four_ball(Terms {}).players
   players[0].name = "A{name}"
   card = agreement.on(Card.new([1, 2, 3, 4], players))
-  var app = App.new(card), session = ui.Session.new((columns % 100, rows % 30))
-  session.send_keys("m".repeat(card.pairings().size))
-  _ = session.render((edit provider) => with ui.View = edit provider {
-    show(edit app, CardFile.new())
-  })
-
-  expect app.shown_match is some(last) and last == card.pairings().size - 1
-}
-
-// Returns the state and the screen after these keys are typed in a new round.
-fn new_round_after(earlier: Card, keys: Str) -> (App, Text) {
-  var app = App.for_new_round(earlier), session = ui.Session.new((80, 24))
-  session.send_keys(keys, uses_alt: false)
-  frame = session.render((edit provider) => with ui.View = edit provider {
-    show(edit app, CardFile.new())
-  })
-
-  (app, frame.text())
+  screen = Screen.of(card, (columns % 100, rows % 30)).after("m".repeat(card.pairings().size))
+  expect screen.app.shown_match is some(last) and last == card.pairings().size - 1
 }
 
 // Goes from the form's first field to its button, past three players, and presses it.
 const submit_three = "\r".repeat(9)
 
 test "a new round opens on the earlier card's form, which Esc doesn't leave" {
-  (app, screen) = new_round_after(last_week(), each("", escape))
-  words = screen.words().list().join(" ")
+  screen = Screen.new_round(last_week()).after(each("", escape))
+  words = screen.text.words().list().join(" ")
   for text in ["3 1 2", "1 Ann +1", "2 Bob 4", "3 Cy 6", "2 v 3, 1 v 2+3"] {
     expect words.contains(text)
   }
 
-  expect screen.count("[x]") == 2 and not screen.contains("cancel")
-  expect app.scoring is none
+  expect screen.text.count("[x]") == 2 and not screen.text.contains("cancel")
+  expect screen.app.scoring is none
 }
 
 test "a new round has blank boxes, its strokes in place and every match level" {
-  (_, screen) = new_round_after(last_week(), submit_three)
+  screen = Screen.new_round(last_week()).after(submit_three).text
   expect screen.count(" _") == 9 and screen.contains("Hole 1: Ann gives back 1 stroke")
   expect stroke_rows(screen) == ["hcp +1     +1", "hcp 4       • ••  •", "hcp 6      •• •• ••"]
   expect screen.count("level") == 6
@@ -580,16 +512,16 @@ test "a new round has blank boxes, its strokes in place and every match level" {
 test "a new round can drop a player and holes that had scores" {
   players = ["Ann", "Bob", "Cy"].map(name => player(name, 0, "4 5 _"))
   earlier = Card.new([1, 2, 3], players, listing("1v3"))
-  (app, screen) = new_round_after(earlier, "\x151\t\t\t\x15\t\x15\t\t\t\r\r")
-  expect app.scoring?.card
+  screen = Screen.new_round(earlier).after("\x151\t\t\t\x15\t\x15\t\t\t\r\r")
+  expect screen.scoring().card
     == Card.new([1], [player("Ann", 0, "_"), player("Cy", 0, "_")], listing("1v2"))
-  expect screen.contains("Ann v Cy") and screen.count("level") == 1
+  expect screen.text.contains("Ann v Cy") and screen.text.count("level") == 1
 }
 
 // Returns the card that Enter alone leads to from a new round's form, with its selected box.
 fn uncorrected_round(earlier: Card) -> (Card, (Size, Size)) {
-  (app, _) = new_round_after(earlier, "\r".repeat(min(2 * earlier.players.size + 3, 10)))
-  scoring = app.scoring else panic("the form was refused: {app.mistake}")
+  keys = "\r".repeat(min(2 * earlier.players.size + 3, 10))
+  scoring = Screen.new_round(earlier).after(keys).scoring()
   (scoring.card, (scoring.player, scoring.hole))
 }
 
@@ -615,13 +547,8 @@ test "the largest numbers that a file can hold don't overflow" {
     [Rank(Int.max_value())],
     [player("Ann", lowest, "{highest}"), player("Bob", highest, "1")],
   )
-  var app = App.new(card), session = ui.Session.new((each(0, 80, 200), 24))
-  session.send_keys("+{down}-e{"\r".repeat(7)}")
-  _ = session.render((edit provider) => with ui.View = edit provider {
-    show(edit app, CardFile.new())
-  })
-
-  expect app.form is none and app.scoring?.card == card
+  screen = Screen.of(card, (each(0, 80, 200), 24)).after("+{down}-e{"\r".repeat(7)}")
+  expect screen.app.form is none and screen.scoring().card == card
   expect card.totals().map(total => total?.net) == [4_294_967_295, -2_147_483_646]
 }
 
@@ -651,7 +578,9 @@ test "a key does the same on either screen, however the terminal sends it" (keys
     other.add(codes[pick % codes.size])
   }
 
-  expect new_round_after(last_week(), other) == new_round_after(last_week(), usual)
+  expected = Screen.new_round(last_week()).after(usual)
+  actual = Screen.new_round(last_week()).after(other)
+  expect actual.app == expected.app and actual.text == expected.text
 }
 
 test "no keys break either screen, at any size" (choices: List<u8>, columns: u8, rows: u8) {
@@ -677,12 +606,7 @@ test "no keys break either screen, at any size" (choices: List<u8>, columns: u8,
     down,
     right,
   ]
-  var app = App {}, session = ui.Session.new((columns % 100, rows % 30))
-  session.send_keys(setup_keys)
-  for choice in choices.first_items(40) { session.send_keys(keys[choice % keys.size]) }
-  _ = session.render((edit provider) => with ui.View = edit provider {
-    show(edit app, CardFile.new())
-  })
-
-  expect app.scoring is not none
+  var screen = Screen.new(App {}, (columns % 100, rows % 30)).after(setup_keys)
+  for choice in choices.first_items(40) { screen.press(keys[choice % keys.size]) }
+  expect screen.app.scoring is not none
 }
