@@ -4,9 +4,13 @@ import server/scenarios {
   HostProcess, becomes_true, main_host, power_loss, read_file, run_command, set_disk_fault,
   start_command, write_file,
 }
+import ./keys {
+  add_rank, backspace, correct, ctrl_c, ctrl_q, ctrl_z, escape, new_card, open_form, set_handicap,
+  set_matches, submit, tick_front_and_back, tick_off_the_lowest, up,
+}
 import ./samples { last_week, player }
 
-const setup_keys = "2 1\rAnn\r1\rBob\r0\r\r\r"
+const setup_keys = new_card("2 1", [("Ann", "1"), ("Bob", "0")])
 
 fn screen(app: HostProcess) -> Text {
   var pane = tui.Pane.new(80, 24, 0)
@@ -43,7 +47,8 @@ test "a finished card is saved with its results, and survives a power cut" with 
 test "choices that are corrected mid-round are saved, and the next run has them" with scenarios {
   scenarios.run(main, autostart: false, () => {
     first = open_round()
-    first.type_text("{setup_keys}45e\x0f2v1\r \r \r\rmq")
+    choices = set_matches("2v1") + tick_off_the_lowest + tick_front_and_back
+    first.type_text("{setup_keys}45{correct(choices)}mq")
     expect first.wait_for_exit(1s) == 0
 
     second = open_round()
@@ -64,7 +69,7 @@ test "the last score is saved however the program is stopped" with scenarios {
         expect app.wait_for_exit(1s) == 0
       }
       "Ctrl-C" => {
-        app.type_text("\x03")
+        app.type_text(ctrl_c)
         expect app.wait_for_exit(1s) == 130
       }
       else => {
@@ -88,7 +93,7 @@ test "a score that's typed just before quitting is saved" with scenarios {
 
     // The keys arrive together, so the program ends before its timer can save them. The last way
     // out is Ctrl-Q in the form, whose third hole isn't submitted.
-    (keys, exit_code) = each(("q", 0), ("\x03", 130), ("e 3\x11", 0))
+    (keys, exit_code) = each(("q", 0), (ctrl_c, 130), (open_form + add_rank(3) + ctrl_q, 0))
     app.type_text("7{keys}")
     expect app.wait_for_exit(1s) == exit_code
     power_loss()
@@ -120,7 +125,7 @@ test "what Backspace takes back is saved, and it doesn't reach into an earlier r
 
     second = open_round()
     press(second, "", "Hole 2: Ann")
-    second.type_text("\x7f67\x7f\x7fq")
+    second.type_text("{backspace}67{backspace}{backspace}q")
     expect second.wait_for_exit(1s) == 0
     expect read_file("round.json") == saved_round("4 6", "5 _")
   })
@@ -128,7 +133,7 @@ test "what Backspace takes back is saved, and it doesn't reach into an earlier r
 
 test "a score is saved while the form is open" with scenarios {
   scenarios.run(main, autostart: false, () => {
-    press(open_round(), "{setup_keys}7e", "Course")
+    press(open_round(), "{setup_keys}7{open_form}", "Course")
     expect becomes_true(1s, () => read_file("round.json") == saved_round("7 _", "_ _"))
   })
 }
@@ -181,7 +186,7 @@ test "a save that fails is shown while the form is open" with scenarios {
   scenarios.run(main, autostart: false, () => {
     app = open_round()
     set_disk_fault(:full)
-    press(app, "{setup_keys}4e", "Course")
+    press(app, "{setup_keys}4{open_form}", "Course")
     press(app, "", "Not saved")
   })
 }
@@ -305,8 +310,8 @@ type WayOut = q | ctrl_q | ctrl_c | hup | term | int
 fn leave(app: HostProcess, way: WayOut) -> (Int, Int) {
   match way {
     :q => app.type_text("q")
-    :ctrl_q => app.type_text("e\x11")
-    :ctrl_c => app.type_text("\x03")
+    :ctrl_q => app.type_text(open_form + ctrl_q)
+    :ctrl_c => app.type_text(ctrl_c)
     :hup => app.signal(:hup)
     :term => app.signal(:term)
     :int => app.signal(:int)
@@ -368,8 +373,6 @@ test "whatever happens to the file, at the end my scores are in it or are printe
   })
 }
 
-const ctrl_z = "\x1a"
-
 fn is_on_full_screen(app: HostProcess) -> Bool {
   app.terminal_output().count("\x1b[?1049h") > app.terminal_output().count("\x1b[?1049l")
 }
@@ -412,7 +415,7 @@ test "Ctrl-Z doesn't disturb a waiting 1 or Backspace" with scenarios {
     app = open_saved(blank_file)
     expect suspend_after(app, "1") == three_holes("1 _ _", "_ _ _")
     expect suspend_after(app, "25") == three_holes("12 _ _", "5 _ _")
-    expect suspend_after(app, "\x7f") == three_holes("12 _ _", "_ _ _")
+    expect suspend_after(app, backspace) == three_holes("12 _ _", "_ _ _")
   })
 }
 
@@ -420,10 +423,10 @@ table Typing | keys: Str {
   score      | "4"
   one        | "1"
   pick_up    | "x"
-  penalty    | "\x1b[A+"
-  erase      | "\x7f"
-  open_form  | "e"
-  add_hole   | "e 9\r\r\r\r\r\r\r"
+  penalty    | "{up}+"
+  erase      | backspace
+  open_form  | open_form
+  add_hole   | correct(add_rank(9))
 }
 
 // Each key is followed by a pause of this many milliseconds, so the timer may have saved some.
@@ -441,7 +444,7 @@ test "whatever was typed, Ctrl-Z leaves nothing for the end of the run to save" 
     }
 
     while_suspended = suspend_after(app, last.keys)
-    app.type_text("\x03")
+    app.type_text(ctrl_c)
     expect app.wait_for_exit(1s) == 130 and read_file("round.json") == while_suspended
   })
 }
@@ -506,9 +509,6 @@ test "it says so if there's no terminal" with scenarios {
   })
 }
 
-// Goes from the form's first field to its button, past three players, and presses it.
-const submit = "\r".repeat(9)
-
 const last_week_file = card_file.to_json(last_week())
 
 fn start_new_round(arguments: Str = "round.json --from old.json") -> HostProcess {
@@ -537,7 +537,7 @@ test "a handicap that's corrected for a new round counts only there" with scenar
   scenarios.run(main, autostart: false, () => {
     write_file("old.json", last_week_file)
     app = start_new_round("--from old.json round.json")
-    press(app, "\r\r\r\r\x7f1\r\r\r\r\r444444444", "Finished, and saved")
+    press(app, set_handicap(row: 2, handicap: "1") + submit + "444444444", "Finished, and saved")
     saved = (read_file("round.json") else panic("it wasn't saved")).words().list().join("")
     for result in [
       `{"player":"Cy","total":{"holes":3,"gross":12,"net":6},"place":1}`,
@@ -557,11 +557,11 @@ test "quitting a new round's form saves nothing, even after Esc" with scenarios 
     write_file("old.json", last_week_file)
     app = start_new_round()
     press(app, "", "Course")
-    app.type_text("\x1b")
+    app.type_text(escape)
     scenarios.wait(1s)
     expect screen(app).contains("Course")
 
-    app.type_text("\x11")
+    app.type_text(ctrl_q)
     expect app.wait_for_exit(1s) == 0 and read_file("round.json") is none
   })
 }
@@ -590,7 +590,7 @@ test "an OLD that was edited by hand isn't saved again, and gives no choices" wi
     press(app, "", "every pair")
     expect screen(app).count("[ ]") == 2
 
-    app.type_text("{"\r".repeat(7)}q")
+    app.type_text("{submit}q")
     expect app.wait_for_exit(1s) == 0
     expect read_file("round.json") == saved_round("_ _", "_ _") and not file_has("choices")
     expect read_file("old.json") == edited

@@ -1,4 +1,10 @@
 import ./card { Card }
+import ./keys {
+  add_rank, backspace, correct, ctrl_h, ctrl_o, delete, down, end, enter, enter_through,
+  erase_field, erase_word, escape, fill_in, home, left, new_card, open_form, remove_player, right,
+  set_handicap, set_matches, set_ranks, shift_tab, submit, tab, tick_front_and_back,
+  tick_off_the_lowest, to_button, up,
+}
 import ./model
 import ./pairing { Pairing }
 import ./samples {
@@ -12,17 +18,10 @@ import ./handicap { Rank }
 
 with Fs, Disk, FileInfo, FileControl = full_disk()
 
-const up = "\x1b[A"
-const down = "\x1b[B"
-const right = "\x1b[C"
-const left = "\x1b[D"
-const home = "\x1b[H"
-const backspace = "\x7f"
-const ctrl_h = "\x08"
-const escape = "\x1b"
+const ann_and_bob = [("Ann", "0"), ("Bob", "0")]
 
 // Sets up the card in samples.tests, with no scores.
-const setup_keys = "2 4 1 3\rAnn\r0\rBob\r2\rCy\r5\r\r\r"
+const setup_keys = new_card("2 4 1 3", [("Ann", "0"), ("Bob", "2"), ("Cy", "5")])
 
 // Returns the text on the screen after these keys are typed, starting from a new card's form.
 fn screen_after(keys: Str) -> Text { Screen.new(App {}).after(keys).text }
@@ -32,19 +31,20 @@ test "the form counts the holes as they're typed" {
 }
 
 test "a form with a mistake stays open, and says what it is" {
-  screen = screen_after("1 1\rAnn\r0\rBob\r0\r\r\r")
+  screen = screen_after(new_card("1 1", ann_and_bob))
   expect screen.contains("Two holes have rank 1.") and screen.contains("Bob")
 }
 
 test "a mistake that was mended is gone when the form is opened again" {
-  screen = screen_after("1 1\rAnn\r0\rBob\r0\r\r\r\t\x7f2\r\r\r\r\r\r\re")
+  screen = screen_after(new_card("1 1", ann_and_bob) + set_ranks("1 2") + submit + open_form)
   expect screen.contains("cancel")
   expect not screen.contains("Two holes")
 }
 
 test "a row with nothing to see in it is an empty row" {
   name = each("\u{200b}", "\u{ad}", "\u{a0}\u{3164}")
-  expect screen_after("1\rAnn\r0\rBob\r0\r{name}\r\r") == screen_after("1\rAnn\r0\rBob\r0\r\r\r")
+  expect screen_after(fill_in("1", ann_and_bob) + name + enter + enter)
+    == screen_after(new_card("1", ann_and_bob))
 }
 
 test "the form leads to a card with the strokes in place" {
@@ -74,17 +74,15 @@ test "the contests follow the scores as they're typed" {
   expect screen_after("{setup_keys}45645x356").contains("Ann beat Bob                   2 & 1")
 }
 
-// Opens the form, and changes Ann's handicap from 0 to 4.
-const correct_ann = "e\r\r\x7f4"
-
 test "a corrected handicap changes the contests" {
-  screen = screen_after("{setup_keys}456{correct_ann}\r\r\r\r\r\r\r")
+  screen = screen_after(setup_keys + "456" + correct(set_handicap(row: 1, handicap: "4")))
   expect screen.contains("Ann          4  _  _  _      4     3")
     and screen.contains("Ann leads Bob")
 }
 
 test "Esc leaves the card as it was" {
-  expect screen_after("{setup_keys}456{correct_ann}\x1b") == screen_after("{setup_keys}456")
+  cancelled = open_form + set_handicap(row: 1, handicap: "4") + escape
+  expect screen_after("{setup_keys}456{cancelled}") == screen_after("{setup_keys}456")
 }
 
 // Types the keys on a blank card of three holes, and checks both players' scores and the selected
@@ -112,13 +110,13 @@ test "after a move, even one that stops at the edge, Backspace stays on the sele
 }
 
 test "Backspace takes back the whole of a score that begins with 1" {
-  typed = each("12", "1\r", "1\t", "1{backspace}")
+  typed = each("12", "1{enter}", "1{tab}", "1{backspace}")
   check_keys("4{typed}{backspace}", "4 _ _", "_ _ _", "Hole 1: Bob")
 }
 
 test "an Enter that doesn't finish a 1 is a move, which Backspace doesn't reach back over" {
-  check_keys("41\r\r{backspace}", "4 _ _", "1 _ _", "Hole 2: Bob")
-  check_keys("45\r{backspace}", "4 _ _", "5 _ _", "Hole 2: Bob")
+  check_keys("41{enter}{enter}{backspace}", "4 _ _", "1 _ _", "Hole 2: Bob")
+  check_keys("45{enter}{backspace}", "4 _ _", "5 _ _", "Hole 2: Bob")
 }
 
 test "Backspace reaches back over a key that does nothing, but not over a change of score" {
@@ -135,22 +133,19 @@ test "Backspace works on the card when it's sent as Ctrl-H" {
   check_keys("456h{ctrl_h.repeat(30)}", "4 _ _", "5 _ _", "Hole 2: Ann")
 }
 
-// Goes from the form's first field to its button, past two players, and presses it.
-const submit = "\r\r\r\r\r\r\r"
-
 test "Backspace reaches back over a form that's cancelled, whatever was done in it" {
   // The last of these repeats a rank, so the form is refused.
-  in_form = each("", backspace, " 4\r", " 3{submit}")
-  check_keys("45e{in_form}{escape}{backspace}", "4 _ _", "_ _ _", "Hole 1: Bob")
+  in_form = each("", backspace, add_rank(4) + enter, add_rank(3) + submit)
+  check_keys("45{open_form}{in_form}{escape}{backspace}", "4 _ _", "_ _ _", "Hole 1: Bob")
 }
 
 test "Backspace doesn't reach back over a form that's submitted" {
-  check_keys("45e{submit}{backspace}", "4 _ _", "5 _ _", "Hole 2: Ann")
+  check_keys("45{open_form}{submit}{backspace}", "4 _ _", "5 _ _", "Hole 2: Ann")
 }
 
 test "after a correction, scores go on from the selected box and not from an old gap" {
   var screen = Screen.of(blank_card(["Ann", "Bob", "Cy"]))
-  screen.press("45\r67\re\r\r\r\r\x7f1\r\r\r\r\r")
+  screen.press("45{enter}67{enter}" + correct(set_handicap(row: 2, handicap: "1")))
   expect screen.selected() == "Hole 3: Ann"
 
   screen.press("89")
@@ -158,18 +153,24 @@ test "after a correction, scores go on from the selected box and not from an old
 }
 
 test "the selection follows its player up the card, and starts again if they're removed" {
-  (card, remove_bob) = (blank_card(["Ann", "Bob", "Cy", "Di"]), "e\t\t\t\x15\t\x15\r\r\r\r\r\r")
-  expect Screen.of(card).after("\r\r567\r{remove_bob}").selected() == "Hole 2: Cy"
-  expect Screen.of(card).after("\r\r567{remove_bob}").selected() == "Hole 1: Ann"
+  (card, remove_bob) = (blank_card(["Ann", "Bob", "Cy", "Di"]), correct(remove_player(row: 2)))
+  to_bobs_second_hole = "{enter}{enter}567"
+  expect Screen.of(card).after(to_bobs_second_hole + enter + remove_bob).selected() == "Hole 2: Cy"
+  expect Screen.of(card).after(to_bobs_second_hole + remove_bob).selected() == "Hole 1: Ann"
 }
 
 test "after the last box, a correction selects an added hole, or else the first blank box" {
-  expect Screen.of(blank_card()).after("\r56789e 4{submit}").selected() == "Hole 4: Ann"
-  expect Screen.of(blank_card()).after("\r56789e{submit}").selected() == "Hole 1: Ann"
+  skip_first_box = "{enter}56789"
+  expect Screen.of(blank_card()).after(skip_first_box + correct(add_rank(4))).selected()
+    == "Hole 4: Ann"
+  expect Screen.of(blank_card()).after(skip_first_box + open_form + submit).selected()
+    == "Hole 1: Ann"
 }
 
 test "the selection starts again if its hole is removed" {
-  expect Screen.of(blank_card()).after("4{right}{right}e\x7f{submit}").selected() == "Hole 1: Bob"
+  // The form opens at the end of its ranks, so Backspace removes the last hole.
+  screen = Screen.of(blank_card()).after("4{right}{right}" + correct(backspace))
+  expect screen.selected() == "Hole 1: Bob"
 }
 
 // Lists the boxes that aren't blank, by their holes, for each player who has any.
@@ -184,15 +185,15 @@ fn written_scores(card: Card) -> List<List<(Int, Score)>> {
 }
 
 table FormEdit | keys: Str {
-  next_field   | "\r"
+  next_field   | enter
   add_number   | " 999"
   add_digit    | "7"
-  erase_one    | "\x7f"
-  erase_word   | "\x17"
-  erase_field  | "\x15"
-  erase_player | "\x15\t\x15\t"
-  list_match   | "\x0f\x152v1\r"
-  tick_choice  | "\x0f\r \r "
+  erase_one    | backspace
+  erase_word   | erase_word
+  erase_field  | erase_field
+  erase_player | "{erase_field}{tab}{erase_field}{tab}"
+  list_match   | "{set_matches("2v1")}{enter}"
+  tick_choice  | "{tick_off_the_lowest}{enter} "
 }
 
 type FormEdits = List<FormEdit> where it.size <= 8
@@ -206,8 +207,7 @@ test "nothing that's typed in the form loses or moves a score" (
   var screen = Screen.of(card)
 
   // The keys go one at a time, since a space on the button closes the form partway through an edit.
-  keys = "e" + edits.map(change => change.keys).join("") + "\r".repeat(10)
-  for key in keys.chars {
+  for key in correct(edits.map(change => change.keys).join("")).chars {
     screen.press("{key}")
     expect written_scores(screen.scoring().card) == written_scores(card)
     if screen.app.form is none { break }
@@ -215,57 +215,65 @@ test "nothing that's typed in the form loses or moves a score" (
 }
 
 test "a space on the button submits the form, so the digits after it are scores" {
-  check_keys("e{to_choices}\r \r \r 99", "9 _ _", "9 _ _", "Hole 2: Ann")
+  tick_both = tick_off_the_lowest + tick_front_and_back
+  check_keys("{open_form}{tick_both}{to_button} 99", "9 _ _", "9 _ _", "Hole 2: Ann")
 }
 
-// Ctrl-O, which goes to the list of matches. After it come the strokes, the results and the button.
-const to_choices = "\x0f"
-const shift_tab = "\x1b[Z"
-
 test "the form numbers its rows, and takes the three choices" {
-  expect screen_after(setup_keys + "e").contains("3  Cy")
+  expect screen_after(setup_keys + open_form).contains("3  Cy")
 
-  next = each("\r", "\t")
-  screen = screen_after("{setup_keys}356e{to_choices}2+3v1{next} {next} {next}\r")
+  // After the list come the two boxes and the button, and a space ticks a box.
+  next = each(enter, tab)
+  screen = screen_after("{setup_keys}356{open_form}{ctrl_o}2+3v1{next} {next} {next}{enter}")
   expect screen.contains("Ann leads Bob+Cy") and screen.contains("front 1 up, 1 left")
 
-  form = screen_after("{setup_keys}e{to_choices}2+3v1{next} {next}{next}\re")
+  form = screen_after("{setup_keys}{open_form}{ctrl_o}2+3v1{next} {next}{next}{enter}{open_form}")
   for text in ["2+3 v 1", "[x] Strokes off the lowest", "[ ] Front, back and overall"] {
     expect form.contains(text)
   }
 }
 
 test "the form says which key changes a choice" {
-  expect screen_after("{to_choices}\r").contains("Space tick a box")
+  expect screen_after(ctrl_o + enter).contains("Space tick a box")
 }
 
 test "a list with a mistake keeps the form open, and Esc drops it" {
-  keys = "{setup_keys}e{to_choices}1v4\r\r\r\r"
-  expect screen_after(keys).contains("row 4, which has no player")
-  expect screen_after("{keys}{escape}") == screen_after(setup_keys)
+  refused = setup_keys + correct(set_matches("1v4"))
+  expect screen_after(refused).contains("row 4, which has no player")
+  expect screen_after(refused + escape) == screen_after(setup_keys)
 }
 
 test "Tab and Shift-Tab go round the form without stopping at the choices" {
-  to_button =
-    each("\t".repeat(5), shift_tab.repeat(5), "\t".repeat(15), "{"\t".repeat(5)}{shift_tab}\r")
-  expect screen_after("1 2\tAnn\t0\tBob\t0{to_button}\r").contains("Ann v Bob")
+  // From Bob's handicap, the button is five fields on or five back. Ten more go all the way round.
+  onward =
+    each(tab.repeat(5), shift_tab.repeat(5), tab.repeat(15), tab.repeat(5) + shift_tab + enter)
+  fields = ["1 2", "Ann", "0", "Bob", "0"].join(tab)
+  expect screen_after(fields + onward + enter).contains("Ann v Bob")
+}
+
+test "Enter alone goes through a correction's form, and submits it" {
+  card = blank_card(["Ann", "Bob", "Cy", "Di"][..each(2, 3, 4)])
+  screen = Screen.of(card).after(open_form + enter_through(card.players.size))
+  expect screen.app == App.new(card)
 }
 
 test "the whole form fits on 80 by 24, with a mistake and a failed save" {
-  screen = Screen.unsaved(largest_usual_card()).after("e{to_choices}1v1\r\r\r\r").text
+  screen = Screen.unsaved(largest_usual_card()).after(correct(set_matches("1v1"))).text
   for text in ["Not saved", "Front, back", "the same player twice", "quit"] {
     expect screen.contains(text)
   }
 }
 
 test "the form takes a fourth player" {
-  expect screen_after("1\rAnn\r0\rBob\r0\rCy\r0\rDi\r+1\r\r{down}{down}{down}4")
+  players = [("Ann", "0"), ("Bob", "0"), ("Cy", "0"), ("Di", "+1")]
+  expect screen_after(new_card("1", players) + "{down}{down}{down}4")
     .contains("Hole 1: Di gives back 1 stroke, so 4 counts as 5.")
 }
 
 test "18 holes, four players and all six matches fit on 80 by 24" {
   ranks = List.filled_by(18, at => "{at + 1}").join(" ")
-  screen = screen_after("{ranks}\rAnn\r0\rBob\r9\rCy\r18\rDi\r36\r\r{"4567".repeat(18)}")
+  players = [("Ann", "0"), ("Bob", "9"), ("Cy", "18"), ("Di", "36")]
+  screen = screen_after(new_card(ranks, players) + "4567".repeat(18))
   for text in ["17 18  Gross   Net", "126    90", "Cy tied Di", "q quit"] {
     expect screen.contains(text)
   }
@@ -279,7 +287,8 @@ const long_name = "the-saturday-round-of-the-club-championship-for-seniors-and-t
 
 test "both screens say why a save failed, at any height" {
   path: Path = "./{each("round.json", long_name)}"
-  screen = Screen.unsaved(largest_usual_card(), path, rows: each(1..=24)).after(each("", "e")).text
+  screen =
+    Screen.unsaved(largest_usual_card(), path, rows: each(1..=24)).after(each("", open_form)).text
   expect screen.contains("Not saved") and screen.contains("the disk is full")
 }
 
@@ -362,8 +371,10 @@ fn check_labels(labels: [(Text, Int)], names: [Text]) {
   }
 }
 
-// Ann is +1, Bob 4 and Cy 6. They play 2v3 and 1v2+3, off the lowest.
-const agreed_keys = "3 1 2\rAnn\r+1\rBob\r4\rCy\r6{to_choices}2v3, 1v2+3\r \r\r\r"
+const agreed_keys = fill_in("3 1 2", [("Ann", "+1"), ("Bob", "4"), ("Cy", "6")])
+  + set_matches("2v3, 1v2+3")
+  + tick_off_the_lowest
+  + submit
 
 // Returns the rows of handicaps and strokes under three players' scores.
 fn stroke_rows(screen: Str) -> List<Text> {
@@ -403,9 +414,9 @@ test "m doesn't disturb a waiting 1 or Backspace" {
 }
 
 test "submitting the form returns to the usual card, and cancelling it doesn't" {
-  expect screen_after("{agreed_keys}mme{"\r".repeat(9)}") == screen_after(agreed_keys)
-  expect screen_after("{agreed_keys}mme{escape}") == screen_after("{agreed_keys}mm")
-  expect screen_after("{agreed_keys}mme{to_choices}\x151v2\r\r\r\r").contains("Golf scorecard")
+  expect screen_after("{agreed_keys}mm{open_form}{submit}") == screen_after(agreed_keys)
+  expect screen_after("{agreed_keys}mm{open_form}{escape}") == screen_after("{agreed_keys}mm")
+  expect screen_after("{agreed_keys}mm" + correct(set_matches("1v2"))).contains("Golf scorecard")
 }
 
 test "m brings all of a match's results into view, however many matches there are" {
@@ -488,9 +499,6 @@ test "no name or size breaks the screen for a match" (
   expect screen.app.shown_match is some(last) and last == card.pairings().size - 1
 }
 
-// Goes from the form's first field to its button, past three players, and presses it.
-const submit_three = "\r".repeat(9)
-
 test "a new round opens on the earlier card's form, which Esc doesn't leave" {
   screen = Screen.new_round(last_week()).after(each("", escape))
   words = screen.text.words().list().join(" ")
@@ -503,7 +511,7 @@ test "a new round opens on the earlier card's form, which Esc doesn't leave" {
 }
 
 test "a new round has blank boxes, its strokes in place and every match level" {
-  screen = Screen.new_round(last_week()).after(submit_three).text
+  screen = Screen.new_round(last_week()).after(submit).text
   expect screen.count(" _") == 9 and screen.contains("Hole 1: Ann gives back 1 stroke")
   expect stroke_rows(screen) == ["hcp +1     +1", "hcp 4       • ••  •", "hcp 6      •• •• ••"]
   expect screen.count("level") == 6
@@ -512,7 +520,7 @@ test "a new round has blank boxes, its strokes in place and every match level" {
 test "a new round can drop a player and holes that had scores" {
   players = ["Ann", "Bob", "Cy"].map(name => player(name, 0, "4 5 _"))
   earlier = Card.new([1, 2, 3], players, listing("1v3"))
-  screen = Screen.new_round(earlier).after("\x151\t\t\t\x15\t\x15\t\t\t\r\r")
+  screen = Screen.new_round(earlier).after(set_ranks("1") + remove_player(row: 2) + submit)
   expect screen.scoring().card
     == Card.new([1], [player("Ann", 0, "_"), player("Cy", 0, "_")], listing("1v2"))
   expect screen.text.contains("Ann v Cy") and screen.text.count("level") == 1
@@ -520,8 +528,7 @@ test "a new round can drop a player and holes that had scores" {
 
 // Returns the card that Enter alone leads to from a new round's form, with its selected box.
 fn uncorrected_round(earlier: Card) -> (Card, (Size, Size)) {
-  keys = "\r".repeat(min(2 * earlier.players.size + 3, 10))
-  scoring = Screen.new_round(earlier).after(keys).scoring()
+  scoring = Screen.new_round(earlier).after(enter_through(earlier.players.size)).scoring()
   (scoring.card, (scoring.player, scoring.hole))
 }
 
@@ -547,7 +554,7 @@ test "the largest numbers that a file can hold don't overflow" {
     [Rank(Int.max_value())],
     [player("Ann", lowest, "{highest}"), player("Bob", highest, "1")],
   )
-  screen = Screen.of(card, (each(0, 80, 200), 24)).after("+{down}-e{"\r".repeat(7)}")
+  screen = Screen.of(card, (each(0, 80, 200), 24)).after("+{down}-{open_form}{submit}")
   expect screen.app.form is none and screen.scoring().card == card
   expect card.totals().map(total => total?.net) == [4_294_967_295, -2_147_483_646]
 }
@@ -571,7 +578,7 @@ table SentKey | usual: Str | others: Str {
 type SentKeys = List<(SentKey, u8)> where it.size <= 20
 
 test "a key does the same on either screen, however the terminal sends it" (keys: SentKeys) {
-  var usual = "{submit_three}45", other = "{submit_three}45"
+  var usual = "{submit}45", other = "{submit}45"
   for (key, pick) in keys {
     codes = key.others.words().list()
     usual.add(key.usual)
@@ -584,28 +591,9 @@ test "a key does the same on either screen, however the terminal sends it" (keys
 }
 
 test "no keys break either screen, at any size" (choices: List<u8>, columns: u8, rows: u8) {
-  keys = [
-    "1",
-    "4",
-    "0",
-    "x",
-    "+",
-    "-",
-    "e",
-    "m",
-    "v",
-    to_choices,
-    " ",
-    "\r",
-    "\t",
-    "\x7f",
-    "\x1b",
-    "\x1b[3~",
-    "\x1b[F",
-    up,
-    down,
-    right,
-  ]
+  typed = ["1", "4", "0", "x", "+", "-", "e", "m", "v", " "]
+  others = [ctrl_o, enter, tab, backspace, escape, delete, end, up, down, right]
+  keys = typed[..] + others
   var screen = Screen.new(App {}, (columns % 100, rows % 30)).after(setup_keys)
   for choice in choices.first_items(40) { screen.press(keys[choice % keys.size]) }
   expect screen.app.scoring is not none
