@@ -4,6 +4,8 @@ import extra/term_ui as ui
 import ./app { App }
 import ./card { Card }
 import ./card_file { CardFile }
+import ./keys { new_card }
+import ./samples { blank_card, scores }
 import ./score { Score }
 import ./scoring { Scoring }
 import ./view
@@ -72,4 +74,22 @@ pub fn Screen.scores(self) -> List<List<Score>> {
 pub fn Screen.selected(self) -> Text {
   rest = @text.cut_text("\nHole ").1 else panic("the form is open: {@app.mistake}")
   "Hole {rest.cut_text(" gets").0}"
+}
+
+// Sets up the course and the players of `samples.finished_card`.
+pub const setup_keys = new_card("2 4 1 3", [("Ann", "0"), ("Bob", "2"), ("Cy", "5")])
+
+// Returns the text on the screen after these keys are typed, starting from a new card's form.
+pub fn screen_after(keys: Str) -> Text { Screen.new(App {}).after(keys).text }
+
+// Returns the rows of handicaps and strokes under three players' scores.
+pub fn stroke_rows(screen: Str) -> List<Text> {
+  [4, 6, 8].map(row => "{screen.lines()[row].replace("│", "").trim()}")
+}
+
+// Types the keys on a blank card of three holes, and checks both players' scores and the selected
+// box.
+pub fn check_keys(keys: Str, ann: Str, bob: Str, selected: Str) {
+  screen = Screen.of(blank_card()).after(keys)
+  expect screen.scores() == [scores(ann), scores(bob)] and screen.selected() == selected
 }
