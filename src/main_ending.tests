@@ -1,6 +1,8 @@
 // How a run ends: the last save, the last look at the file, and printing a card that can't be
 // saved.
-import server/scenarios { main_host, power_loss, read_file, set_disk_fault, write_file }
+import server/scenarios {
+  becomes_true, main_host, power_loss, read_file, set_disk_fault, write_file,
+}
 import ./card { Card }
 import ./card_file
 import ./machine {
@@ -71,6 +73,26 @@ test "a saved card whose file was replaced is printed at the end" with scenarios
     write_file("round.json", blank_file)
     expect leave(app, :q) == 1
     expect read_file("round.json") == blank_file and printed_by(app).contains(finished_file)
+  })
+}
+
+test "a new file in a saved card's place counts as the same only if every byte is" with scenarios {
+  on_machine(() => {
+    app = open_saved(blank_file)
+    saved = file_of(three_holes, ["4 _ _", "5 _ _"])
+    app.type_text("45")
+    expect becomes_true(1s, () => read_file("round.json") == saved)
+
+    added = each("", "\n")
+    delete_file("round.json")
+    write_file("round.json", saved + added)
+    exit_code = leave(app, :q)
+    expect read_file("round.json") == saved + added
+    if added == "" {
+      expect exit_code == 0 and printed_by(app) == ""
+    } else {
+      expect exit_code == 1 and printed_by(app).contains(saved)
+    }
   })
 }
 

@@ -1,8 +1,9 @@
 // Ctrl-Z. test/run.stet also tries it under a real shell.
-import server/scenarios { HostProcess, read_file, set_disk_fault }
-import ./keys { add_rank, backspace, correct, ctrl_c, ctrl_z, open_form, up }
+import server/scenarios { HostProcess, becomes_true, read_file, set_disk_fault }
+import ./keys { add_rank, backspace, correct, ctrl_c, ctrl_z, open_form, submit, up }
 import ./machine { blank_file, file_of, is_on_full_screen, open_saved, press, screen, three_holes }
 import ./main { on_machine }
+import ./samples { blank_card }
 
 // Types the keys and Ctrl-Z with no pause. Returns what the file holds while the program is
 // suspended, and resumes it. The waits are short, since a simulated one soon resumes by itself.
@@ -23,6 +24,19 @@ test "scores that are typed just before Ctrl-Z are saved before it suspends" wit
     app = open_saved(blank_file)
     expect suspend_after(app, "45") == file_of(three_holes, ["4 _ _", "5 _ _"])
     press(app, "", "Hole 2: Ann")
+  })
+}
+
+test "Ctrl-Z in the form saves the scores, and leaves the form as it was" with scenarios {
+  on_machine(() => {
+    app = open_saved(blank_file)
+    expect suspend_after(app, "45{open_form}{add_rank(4)}")
+      == file_of(three_holes, ["4 _ _", "5 _ _"])
+    expect screen(app).contains("4 holes")
+
+    press(app, submit, "Hole 2: Ann")
+    four_holes = file_of(blank_card(hole_count: 4), ["4 _ _ _", "5 _ _ _"])
+    expect becomes_true(1s, () => read_file("round.json") == four_holes)
   })
 }
 

@@ -56,6 +56,17 @@ test "18 holes, four players and all six matches fit on 80 by 24" {
   expect not screen.contains("…")
 }
 
+test "a long course turns to its next page, and Backspace turns it back" {
+  var screen = Screen.of(blank_card(hole_count: 27)).after("45".repeat(18))
+  expect screen.text.contains("‹ 19 20 21 22 23 24 25 26 27  Gross")
+  expect screen.selected() == "Hole 19: Ann"
+  expect screen.text.contains("Ann beat Bob                 14 & 13")
+
+  screen.press(backspace)
+  expect screen.text.contains("Hole         1  2") and screen.text.contains("17 18› Gross")
+  expect screen.selected() == "Hole 18: Bob" and screen.scores()[1][17] is :blank
+}
+
 fn largest_usual_card() -> Card { blank_card(["Ann", "Bob", "Cy", "Di"], 18) }
 
 const long_name = "the-saturday-round-of-the-club-championship-for-seniors-and-their-guests.json"

@@ -24,6 +24,15 @@ test "a mistake that was mended is gone when the form is opened again" {
   expect not screen.contains("Two holes")
 }
 
+test "a mistake in the list comes after names that are the same, and before ones that look it" {
+  (name, mistake) = each(
+    ("ann", "Two players are named ann."),
+    ("Ann\u{200b}", "Match 1 has the same player twice."),
+  )
+  filled = fill_in("1 2 3", [("Ann", "0"), (name, "0")]) + set_matches("1v1")
+  expect screen_after(filled + submit).contains(mistake)
+}
+
 test "a row with nothing to see in it is an empty row" {
   name = each("\u{200b}", "\u{ad}", "\u{a0}\u{3164}")
   expect screen_after(fill_in("1", ann_and_bob) + name + enter + enter)
