@@ -4,7 +4,7 @@ import extra/tui
 import ./card { Card }
 import ./card_file { CardFile }
 import ./grid
-import ./names
+import ./name_labels
 import ./pairing { Pairing }
 import ./results_view
 import ./score { Gross }
@@ -45,7 +45,7 @@ fn title(card: Card, is_complete: Bool, shown_match: Size?) -> Text {
     else return if is_complete { "Finished, and saved with its results" } else { "Golf scorecard" }
 
   pairings = card.pairings()
-  (first, second) = names.fit_sides(
+  (first, second) = name_labels.fit_sides(
     card,
     pairings[at].first.map(player => card.players[player].name),
     pairings[at].second.map(player => card.players[player].name),

@@ -2,7 +2,7 @@
 // a row of handicap strokes beneath it.
 import extra/tui { Frame, Style, display_width }
 import ./card { Card }
-import ./names
+import ./name_labels
 import ./pairing { Pairing }
 import ./score { Entry, Score }
 import ./scoring { Scoring }
@@ -39,7 +39,7 @@ fn handicap_label(card: Card, shown: Pairing?, player: Size) -> Text {
 fn name_column(scoring: Scoring, shown: Pairing?) -> Column {
   var cells: Column = [Cell { text: "Hole", style: strong }, Cell { text: "Rank", style: muted }]
   for at, player in scoring.card.players {
-    name = names.fit(scoring.card, player.name, name_width)
+    name = name_labels.fit(scoring.card, player.name, name_width)
     cells.push(Cell { text: name, style: Style { bold: at == scoring.player } })
     cells.push(Cell { text: handicap_label(scoring.card, shown, at), style: muted })
   }

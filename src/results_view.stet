@@ -2,7 +2,7 @@
 import extra/term_ui as ui
 import extra/tui { Style }
 import ./card { Card }
-import ./names
+import ./name_labels
 import ./results { MatchResult, Results, StrokeResult }
 
 const winning = Style { color: :green, bold: true }
@@ -44,7 +44,7 @@ fn line(label: Str, value: Str, style: Style = Style {}) {
 fn player_line(card: Card, name: Str, value: Str, style: Style = Style {}, prefix: Str = "") {
   ui.with_size(height: :fixed(1), (columns, _) => {
     room = max(columns - prefix.size - value.size - 1, 1)
-    line("{prefix}{names.fit(card, name, room)}", value, style)
+    line("{prefix}{name_labels.fit(card, name, room)}", value, style)
   })
 }
 
@@ -85,10 +85,10 @@ fn match_line(card: Card, row: MatchResult, columns: Size) -> MatchLine {
   can_be_cut = first.size + second.size == 2 and not card.terms.has_front_and_back
   room_alone = columns - " {verb} ".size
   room_beside = room_alone - " {standing}".size
-  is_wrapped =
-    not can_be_cut and names.side_width(card, first) + names.side_width(card, second) > room_beside
+  is_wrapped = not can_be_cut
+    and name_labels.side_width(card, first) + name_labels.side_width(card, second) > room_beside
   room = if is_wrapped { room_alone } else { room_beside }
-  (ahead, behind) = names.fit_sides(card, first, second, max(room, 2))
+  (ahead, behind) = name_labels.fit_sides(card, first, second, max(room, 2))
 
   style = if row.state is :won { winning } else { Style {} }
   MatchLine { sides: "{ahead} {verb} {behind}", standing, is_wrapped, style }
