@@ -71,7 +71,7 @@ pub fn App.submit_form(edit self) {
   // A new round begins with every box blank, at the first player's first hole.
   claim if old @form is some(filled) and not filled.has_scores() and @form is none {
     @scoring is some(scoring)
-      and scoring.card.is_blank()
+      and scoring.card.has_no_scores()
       and if old @scoring is none { scoring.player == 0 and scoring.hole == 0 }
   }
 

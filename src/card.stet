@@ -3,6 +3,7 @@
 import unicode
 import ./handicap { Handicap, Rank, allot, strokes_on }
 import ./match_play
+import ./names
 import ./pairing { Pairing, Side, every_pair, is_every_pair }
 import ./score { Entry, Score, is_better }
 import ./skins { Skins }
@@ -40,7 +41,7 @@ pub type Invalid =
   | no_holes
   | repeated_rank(Rank)
   | wrong_player_count
-  | blank_name
+  | missing_name
   | repeated_name(Text)
   | wrong_score_count(Text)
   | matches(pairing.Problem)
@@ -52,7 +53,7 @@ pub Invalid is Shown {
       :no_holes => "The course needs at least one hole."
       :repeated_rank(rank) => "Two holes have rank {rank}."
       :wrong_player_count => "A card is for {min_players} to {max_players} players."
-      :blank_name => "Every player needs a name."
+      :missing_name => "Every player needs a name."
       :repeated_name(name) => "Two players are named {name}."
       :wrong_score_count(name) => "{name} doesn't have one box for each hole."
       :matches(problem) => "{problem}"
@@ -103,8 +104,8 @@ pub fn Card.new(
   if not min_players <= players.size <= max_players { fail Invalid.wrong_player_count }
   var seen_names = Set<Text>()
   for player in players {
-    if unicode.trim(player.name).is_empty() { fail Invalid.blank_name }
-    if not seen_names.add(unicode.name_key(player.name)) { fail Invalid.repeated_name(player.name) }
+    if names.is_missing(player.name) { fail Invalid.missing_name }
+    if not seen_names.add(names.card_key(player.name)) { fail Invalid.repeated_name(player.name) }
     if player.scores.size != ranks.size { fail Invalid.wrong_score_count(player.name) }
   }
 
@@ -136,7 +137,7 @@ pub fn Card.write(edit self, player: Size, hole: Size, score: Score) {
   @players[player].scores[hole] = score
 }
 
-pub spec fn Card.is_blank(self) -> Bool {
+pub spec fn Card.has_no_scores(self) -> Bool {
   every player in @players {
     every score in player.scores { score is :blank }
   }

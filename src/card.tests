@@ -33,7 +33,7 @@ test "a card is refused unless its holes and players make sense" {
   expect Card.new([2, 2], [ann, bob]) fails Invalid.repeated_rank(2)
   expect Card.new([1, 2], [ann]) fails Invalid.wrong_player_count
   expect Card.new([1, 2], [ann, bob, ann, bob, ann]) fails Invalid.wrong_player_count
-  expect Card.new([1, 2], [ann, player(" ", 0, "_ _")]) fails Invalid.blank_name
+  expect Card.new([1, 2], [ann, player(" ", 0, "_ _")]) fails Invalid.missing_name
   expect Card.new([1, 2], [ann, player("ANN", 0, "_ _")]) fails Invalid.repeated_name("ANN")
   expect Card.new([1, 2], [ann, bob, ann]) fails Invalid.repeated_name("Ann")
   expect Card.new([1], [player("Zoë", 0, "_"), player("ZOË", 0, "_")]) fails Invalid.repeated_name(

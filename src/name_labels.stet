@@ -54,7 +54,9 @@ fn fit_side(card: Card, side: [Text], columns: Size) -> Text {
   fit(card, side[0], columns)
 }
 
-fn begins_with(name: Str, start: Str) -> Bool { names.key(name).starts_with(names.key(start)) }
+fn begins_with(name: Str, start: Str) -> Bool {
+  names.form_key(name).starts_with(names.form_key(start))
+}
 
 fn initials(name: Str) -> Text {
   name.words().map(word => "{unicode.first_graphemes(word, 1)}.").join("")

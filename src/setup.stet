@@ -86,18 +86,18 @@ fn Row.to_player(self, hole_count: Size) -> Player? {
     if result is some(player) { @is_kept_by(player) } else { not @has_scores() }
   }
 
-  claim if succeeds { (result is none) == names.is_blank(unicode.trim(@name)) }
+  claim if succeeds { (result is none) == names.is_invisible(unicode.trim(@name)) }
   claim if succeeds and result is some(player) {
     parse_handicap(unicode.trim(@handicap)) == player.handicap
   }
 
   (name, number) = (unicode.trim(@name), unicode.trim(@handicap))
-  if names.is_blank(name) and number.is_empty() {
+  if names.is_invisible(name) and number.is_empty() {
     if @scores.all(score => score is :blank) { return none }
     fail Mistake { message: "That player has scores. Erase them before you remove the player." }
   }
 
-  if names.is_blank(name) {
+  if names.is_invisible(name) {
     fail Mistake { message: "The handicap {number} has no name beside it." }
   }
 
@@ -183,18 +183,8 @@ fn Form.pairings_for(self, players: [Player]) -> List<Pairing> {
 
 spec fn have_distinct_names(players: [Player]) -> Bool {
   every a in 0..players.size {
-    every b in 0..a { names.key(players[a].name) != names.key(players[b].name) }
-  }
-}
-
-// This asks more than `Card.new` does, since a card that was saved with such names has to open.
-fn check_names(players: [Player]) {
-  claim succeeds == have_distinct_names(players)
-
-  var seen = Set<Text>()
-  for player in players {
-    if not seen.add(names.key(player.name)) {
-      fail Mistake { message: "{Invalid.repeated_name(player.name)}" }
+    every b in 0..a {
+      names.form_key(players[a].name) != names.form_key(players[b].name)
     }
   }
 }
@@ -208,12 +198,12 @@ pub fn Form.to_card(self) -> Card {
   }
 
   // Nor does a score come from nowhere, whatever a new round's form is corrected to.
-  claim if succeeds and not @has_scores() { result.is_blank() }
+  claim if succeeds and not @has_scores() { result.has_no_scores() }
 
   // The course is the form's, and the players are the rows that have a name, in order.
   claim if succeeds { result.ranks == parse_ranks(@ranks) }
   claim if succeeds {
-    named = @rows.filter(row => not names.is_blank(unicode.trim(row.name)))
+    named = @rows.filter(row => not names.is_invisible(unicode.trim(row.name)))
     result.players.size == named.size and every at, player in result.players {
       player.name == unicode.trim(named[at].name)
         and parse_handicap(unicode.trim(named[at].handicap)) == player.handicap
@@ -246,7 +236,16 @@ pub fn Form.to_card(self) -> Card {
     has_front_and_back: @has_front_and_back,
   }
 
-  card = Card.new(ranks, players, terms) catch invalid { fail Mistake { message: "{invalid}" } }
-  check_names(card.players)
+  new_card(ranks, players, terms) catch invalid { fail Mistake { message: "{invalid}" } }
+}
+
+// Makes a card that meets both of the rules in names.stet. Whatever no card may have is found
+// first.
+fn new_card(take ranks: List<Rank>, take players: List<Player>, take terms: Terms) -> Card {
+  card = Card.new(ranks, players, terms)
+  if names.first_lookalike(card.players.map(player => player.name)) is some(name) {
+    fail Invalid.repeated_name(name)
+  }
+
   card
 }

@@ -59,7 +59,7 @@ fn player_rows(edit form: Form) {
         width: name_width,
       ) {
         // Enter on an empty row says that there are no more players.
-        ui.focus(if names.is_blank(row.name) { "done" } else { "handicap {at}" })
+        ui.focus(if names.is_invisible(row.name) { "done" } else { "handicap {at}" })
       }
 
       if ui.text_input("handicap {at}", edit row.handicap, placeholder: "strokes") {
