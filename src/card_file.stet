@@ -52,16 +52,19 @@ fn from_json(contents: [u8]) -> Card {
 // Reads a card that this run won't save. Unlike `CardFile.open`, it fails if the file is missing.
 pub fn read(path: Path) -> Card { from_json(io.read(path)) }
 
+// How the file stood when this run last read, saved or looked at it.
+type Status =
+  | as_opened         // It was missing, or was just what saving its card would write.
+  | edited_by_hand    // It had a valid card, but not as this program writes it.
+  | saved             // This run saved it.
+  | lost_since_saved  // This run saved it, and later found it gone, changed or unreadable.
+
 pub type CardFile {
   // The card that was last read or saved.
   pub readonly card: Card? = none,
   // Why the latest save failed, if it did.
   pub readonly problem: Text? = none,
-  // The file may not be what saving `card` would write. It was edited by hand before it was opened,
-  // or it has gone or changed since it was saved.
-  is_stale: Bool = false,
-  // A save has succeeded in this run.
-  has_saved: Bool = false,
+  status: Status = :as_opened,
   // The contents that this run last read or wrote.
   last_seen: List<u8>? = none,
   // What a save was writing when it failed, since it may still have replaced the file.
@@ -76,22 +79,25 @@ pub fn CardFile.new() -> CardFile { CardFile {} }
 pub fn CardFile.open(path: Path) -> CardFile {
   contents = io.read(path) catch io.Error { reason: :missing, .. } { return CardFile.new() }
   card = from_json(contents)
-  CardFile { card, is_stale: to_json(card).bytes != contents, last_seen: contents }
+  status: Status = if to_json(card).bytes == contents { :as_opened } else { :edited_by_hand }
+  CardFile { card, status, last_seen: contents }
 }
 
-// After a failed save the file's contents aren't known, even if the card has been changed back.
+// Returns true if the file is known to be just what saving this card would write. It isn't if the
+// card has changed, if the file was edited by hand or lost, or if the latest save failed. That save
+// may have replaced the file, so it counts even if the card has since been changed back.
 pub fn CardFile.holds(self, card: Card) -> Bool {
-  @problem is none and not @is_stale and @card == card
+  @problem is none and @status is :as_opened | :saved and @card == card
 }
 
 // If this run has saved the file, its card counts as saved only if the file is still as it was
 // left. This only reads, so a file that's intact needs no room on the disk and no turn to save.
 pub fn CardFile.look_again(edit self, path: Path) {
-  if not @has_saved { return }
+  if @status is not :saved { return }
 
   // Whatever stops it from being read is for the next save to mend or report.
   found = read_if_regular(path) catch _ { none }
-  if found != @last_seen { @is_stale = true }
+  if found != @last_seen { @status = :lost_since_saved }
 }
 
 // Reading a named pipe would wait for ever.
@@ -128,5 +134,5 @@ pub fn CardFile.save(edit self, path: Path, card: Card) {
     return
   }
 
-  self = CardFile { card, has_saved: true, last_seen: contents }
+  self = CardFile { card, status: :saved, last_seen: contents }
 }
