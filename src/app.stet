@@ -1,6 +1,6 @@
 // The state of the interface. There are no ports here.
 import unicode
-import ./card { Card }
+import ./card { Box, Card }
 import ./scoring { Scoring }
 import ./setup { Form }
 
@@ -72,15 +72,15 @@ pub fn App.submit_form(edit self) {
   claim if old @form is some(filled) and not filled.has_scores() and @form is none {
     @scoring is some(scoring)
       and scoring.card.has_no_scores()
-      and if old @scoring is none { scoring.player == 0 and scoring.hole == 0 }
+      and if old @scoring is none { scoring.selected == Box { player: 0, hole: 0 } }
   }
 
   // If my selected box is blank and is still on the card, a correction leaves me on it.
   claim if old @scoring is some(before) and old @form is some(filled) and @form is none {
-    name = filled.rows.get(before.player).map(row => unicode.trim(row.name))
+    name = filled.rows.get(before.selected.player).map(row => unicode.trim(row.name))
     @scoring is some(scoring) and every player, golfer in scoring.card.players {
-      if name == golfer.name and golfer.scores.get(before.hole) == :blank {
-        (scoring.player, scoring.hole) == (player, before.hole)
+      if name == golfer.name and golfer.scores.get(before.selected.hole) == :blank {
+        scoring.selected == Box { ..before.selected, player }
       }
     }
   }
@@ -92,8 +92,8 @@ pub fn App.submit_form(edit self) {
   }
 
   @scoring = if @scoring is some(before)
-      and form.find_player(before.player, card.players) is some(player) {
-    Scoring.new(card, start: (player, before.hole))
+      and form.find_player(before.selected.player, card.players) is some(player) {
+    Scoring.new(card, start: Box { ..before.selected, player })
   } else {
     Scoring.new(card)
   }

@@ -27,7 +27,7 @@ test "any correction selects the box that the model does, from any box" (
 
   (row, hole) = (each(0..players.size), each(0..3))
   var scoring = Scoring.new(Card.new([1, 2, 3], players))
-  scoring.move_by(row - scoring.player, hole - scoring.hole)
+  scoring.move_by(row - scoring.selected.player, hole - scoring.selected.hole)
 
   var form = Form.of(scoring.card)
   form.ranks = List.filled_by(hole_count, at => "{at + 1}").join(" ")
@@ -48,7 +48,7 @@ test "any correction selects the box that the model does, from any box" (
     expect app.form is not none and now == scoring
   } else {
     expect app.form is none
-    expect (now.card.players[now.player].name, now.hole)
+    expect (now.card.players[now.selected.player].name, now.selected.hole)
       == model.selected_after_correction(now.card, (form.rows[row].name, hole))
   }
 }

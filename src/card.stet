@@ -16,6 +16,9 @@ pub const max_players = 4
 // `scores` has one for each hole.
 pub data Player { name: Text, handicap: Handicap, scores: List<Score> }
 
+// Where one score is written. `player` and `hole` are positions on the card, counted from 0.
+pub data Box { player: Size, hole: Size }
+
 // `ranks` has each hole's difficulty, in the order that they're played.
 pub type Card {
   pub readonly ranks: List<Rank>,
@@ -115,7 +118,7 @@ pub fn Card.new(
 }
 
 // The course, the players, the terms and every other box are the same on both cards.
-pub spec fn Card.differs_only_at(self, other: Card, player: Int, hole: Int) -> Bool {
+pub spec fn Card.differs_only_at(self, other: Card, box: Box) -> Bool {
   @ranks == other.ranks
     and @terms == other.terms
     and @players.size == other.players.size
@@ -123,18 +126,18 @@ pub spec fn Card.differs_only_at(self, other: Card, player: Int, hole: Int) -> B
       golfer.name == other.players[row].name
         and golfer.handicap == other.players[row].handicap
         and every column in 0..@ranks.size {
-          (row == player and column == hole)
+          (row == box.player and column == box.hole)
             or golfer.scores[column] == other.players[row].scores[column]
         }
     }
 }
 
-pub fn Card.write(edit self, player: Size, hole: Size, score: Score) {
-  require player < @players.size and hole < @ranks.size
-  claim @differs_only_at(old self, player, hole)
-  claim @players[player].scores[hole] == score
+pub fn Card.write(edit self, box: Box, score: Score) {
+  require box.player < @players.size and box.hole < @ranks.size
+  claim @differs_only_at(old self, box)
+  claim @players[box.player].scores[box.hole] == score
 
-  @players[player].scores[hole] = score
+  @players[box.player].scores[box.hole] = score
 }
 
 pub spec fn Card.has_no_scores(self) -> Bool {

@@ -20,10 +20,10 @@ test "one card scores all three contests" {
 
 test "correcting a score reopens a match" {
   var card = finished_card()
-  card.write(0, 2, :holed(5))
+  card.write(Box { player: 0, hole: 2 }, :holed(5))
   expect card.matches()[0].standing == Standing { lead: -1, holes_left: 0, won_on: 3 }
 
-  card.write(0, 2, :blank)
+  card.write(Box { player: 0, hole: 2 }, :blank)
   expect not card.is_finished()
 }
 
@@ -49,7 +49,7 @@ test "a match is won on the hole that settles it, even after a skipped one" {
 
 test "a skipped hole counts in its place, even if that changes an ended match's margin" {
   var card = Card.new([1, 2, 3, 4], [player("Ann", 0, "_ 4 4 4"), player("Bob", 0, "4 5 5 5")])
-  card.write(0, 0, :holed(5))
+  card.write(Box { player: 0, hole: 0 }, :holed(5))
   expect card.matches()[0].standing == Standing { lead: 2, holes_left: 0, won_on: 3 }
 }
 

@@ -1,5 +1,5 @@
 import system { FakeDisk }
-import ./card { Invalid }
+import ./card { Box, Invalid }
 import ./score { Gross, Score }
 import ./model
 import ./samples { Agreement, Sketch, Stage, comeback, finished_card, four_ball, listing, player }
@@ -9,7 +9,7 @@ with Fs, Disk, FileInfo, FileControl = FakeDisk.new()
 // Returns a card whose first box has this score.
 fn card_with(gross: Gross) -> Card {
   var card = finished_card()
-  card.write(0, 0, :holed(gross))
+  card.write(Box { player: 0, hole: 0 }, :holed(gross))
   card
 }
 
@@ -29,7 +29,7 @@ test "a finished card is saved with every contest's result" {
 
 test "an unfinished card has no results yet" {
   var card = finished_card()
-  card.write(1, 3, :blank)
+  card.write(Box { player: 1, hole: 3 }, :blank)
   expect not to_json(card).contains("results")
 }
 
@@ -120,7 +120,7 @@ test "a save that failed is made good by the next" {
 test "after a failed save, even the card from before has to be saved again" {
   var file = CardFile.open("round.json"), changed = finished_card()
   file.save("round.json", finished_card())
-  changed.write(0, 0, :picked_up)
+  changed.write(Box { player: 0, hole: 0 }, :picked_up)
   Fs.free_bytes = 0
   file.save("round.json", changed)
   expect not file.holds(finished_card())
@@ -144,12 +144,12 @@ test "a file that can't be read isn't taken for a new card" {
 test "a card that another run has changed back isn't saved over" {
   var card = finished_card(), mine = CardFile.open("round.json")
   mine.save("round.json", card)
-  card.write(0, 0, :picked_up)
+  card.write(Box { player: 0, hole: 0 }, :picked_up)
   mine.save("round.json", card)
 
   var theirs = CardFile.open("round.json")
   theirs.save("round.json", finished_card())
-  card.write(0, 1, :picked_up)
+  card.write(Box { player: 0, hole: 1 }, :picked_up)
   mine.save("round.json", card)
   expect not mine.holds(card) and CardFile.open("round.json").card == finished_card()
 }
@@ -210,7 +210,7 @@ test "whatever the disk does, the file holds a whole card and can be saved again
   file.save("round.json", card)
   simulate(
     () => for hole in 0..3 {
-      card.write(0, hole, :picked_up)
+      card.write(Box { player: 0, hole }, :picked_up)
       file.save("round.json", card)
     }
   )
@@ -218,7 +218,7 @@ test "whatever the disk does, the file holds a whole card and can be saved again
   expect on_disk is not none
   if file.holds(card) { expect on_disk == card }
 
-  card.write(0, 3, :picked_up)
+  card.write(Box { player: 0, hole: 3 }, :picked_up)
   file.save("round.json", card)
   expect file.holds(card) and CardFile.open("round.json").card == card
 }

@@ -1,7 +1,7 @@
 // The screen with the card, and its keys.
 import extra/term_ui as ui
 import extra/tui
-import ./card { Card }
+import ./card { Box, Card }
 import ./card_file { CardFile }
 import ./grid
 import ./name_labels
@@ -55,17 +55,19 @@ fn title(card: Card, is_complete: Bool, shown_match: Size?) -> Text {
   "{status}Match {at + 1} of {pairings.size}: {first} v {second}"
 }
 
+// How many boxes come before this one in typing order, which is a hole at a time.
+spec fn count_before(card: Card, box: Box) -> Int { box.hole * card.players.size + box.player }
+
 // Returns false if the key means nothing here.
 fn press(edit scoring: Scoring, key: tui.Key) -> Bool {
   spec before = old scoring
 
   // Only the selected box can change, except that Backspace goes back to a score that was just
   // typed.
-  claim if key is :backspace and before.just_typed is some((player, hole)) {
-    (scoring.player, scoring.hole) == (player, hole)
-      and scoring.card.differs_only_at(before.card, player, hole)
+  claim if key is :backspace and before.just_typed is some(box) {
+    scoring.selected == box and scoring.card.differs_only_at(before.card, box)
   } else {
-    scoring.card.differs_only_at(before.card, before.player, before.hole)
+    scoring.card.differs_only_at(before.card, before.selected)
   }
 
   // Two keys erase, and no other can lose a score. Those that don't type anything change no box.
@@ -77,7 +79,7 @@ fn press(edit scoring: Scoring, key: tui.Key) -> Bool {
 
   // At any other time Backspace does what Delete does, which is to stay on the box that it erases.
   claim if key is :delete or (key is :backspace and before.just_typed is none) {
-    (scoring.player, scoring.hole) == (before.player, before.hole)
+    scoring.selected == before.selected
   }
 
   claim if key is not :char(_) | :backspace | :delete { scoring.card == before.card }
@@ -103,7 +105,7 @@ fn press(edit scoring: Scoring, key: tui.Key) -> Bool {
 
   // + and - change a score by one, where there's a score to change to, and leave it selected.
   claim if key is :char(char) and char is '+' | '=' | '-' {
-    scoring.box() == before.box()
+    scoring.selected == before.selected
       and if before.score() is :holed(gross)
           and Gross.of(gross + if char == '-' { -1 } else { 1 }) is some(changed) {
             scoring.score() == :holed(changed)
@@ -113,10 +115,11 @@ fn press(edit scoring: Scoring, key: tui.Key) -> Bool {
   }
 
   // A whole score leads to the next box, so the next one that's typed goes to the right player.
-  spec last_box = before.card.ranks.size * before.card.players.size - 1
+  spec box_count = before.card.ranks.size * before.card.players.size
   claim if key is :enter | :tab | :char('2'..='9' | 'x' | 'X')
       or (before.awaits_digit and key is :char('0' | '1')) {
-    scoring.box() == min(before.box() + 1, last_box)
+    count_before(scoring.card, scoring.selected)
+      == min(count_before(before.card, before.selected) + 1, box_count - 1)
   }
 
   claim if key is :char('1') and not before.awaits_digit { scoring.awaits_digit }
@@ -127,14 +130,14 @@ fn press(edit scoring: Scoring, key: tui.Key) -> Bool {
   }
 
   claim if scoring.awaits_digit {
-    scoring.box() == before.box() and (before.awaits_digit or key is :char('1'))
+    scoring.selected == before.selected and (before.awaits_digit or key is :char('1'))
   }
 
   // A score counts as just typed from the key that types it, or the Enter that finishes a 1, until
   // a move, an erasure or a change of score. Any other key does nothing.
   claim if key is :char('1'..='9' | 'x' | 'X')
       or (before.awaits_digit and key is :char('0') | :enter | :tab) {
-    scoring.just_typed == (before.player, before.hole)
+    scoring.just_typed == before.selected
   } else if key is :enter | :tab | :up | :down | :left | :right | :home | :end | :backspace
         | :delete
       or scoring.card != before.card {
@@ -160,7 +163,7 @@ fn press(edit scoring: Scoring, key: tui.Key) -> Bool {
     :down => scoring.move_by(1, 0)
     :left => scoring.move_by(0, -1)
     :right => scoring.move_by(0, 1)
-    :home => scoring.move_by(0, -scoring.hole)
+    :home => scoring.move_by(0, -scoring.selected.hole)
     :end => scoring.move_by(0, scoring.card.ranks.size)
     :backspace => scoring.backspace()
     :delete => scoring.clear()
@@ -176,7 +179,8 @@ fn selected_box(scoring: Scoring, shown: Pairing?) -> Text {
     return "Type another digit for 10 to 19, or Enter for a hole in one."
   }
 
-  entry = grid.marked_round(scoring.card, shown, scoring.player)[scoring.hole]
+  box = scoring.selected
+  entry = grid.marked_round(scoring.card, shown, box.player)[box.hole]
   strokes = entry.allowance.abs().with_noun("stroke", "strokes")
   allowance = match entry.allowance.sign() {
     1 => "gets {strokes}"
@@ -190,10 +194,10 @@ fn selected_box(scoring: Scoring, shown: Pairing?) -> Text {
     else => ""
   }
 
-  subject = "Hole {scoring.hole + 1}: {scoring.card.players[scoring.player].name}"
+  subject = "Hole {box.hole + 1}: {scoring.card.players[box.player].name}"
   match shown {
     none => "{subject} {allowance}{outcome}."
-    some(game) if game.has(scoring.player) => "{subject} {allowance} in this match{outcome}."
+    some(game) if game.has(box.player) => "{subject} {allowance} in this match{outcome}."
     some(_) => "{subject} isn't in this match, and {allowance}."
   }
 }

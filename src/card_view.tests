@@ -142,9 +142,9 @@ fn Paper.of(scoring: Scoring) -> Paper {
   Paper {
     player_count,
     boxes: boxes_of(scoring.card),
-    at: scoring.hole * player_count + scoring.player,
+    at: scoring.selected.hole * player_count + scoring.selected.player,
     has_typed_one: scoring.awaits_digit,
-    just_typed: scoring.just_typed.map(((row, hole)) => hole * player_count + row),
+    just_typed: scoring.just_typed.map(box => box.hole * player_count + box.player),
   }
 }
 

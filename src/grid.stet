@@ -1,7 +1,7 @@
 // Draws the card as it's printed: a column for each hole, and for each player a row of scores with
 // a row of handicap strokes beneath it.
 import extra/tui { Frame, Style, display_width }
-import ./card { Card }
+import ./card { Box, Card }
 import ./name_labels
 import ./pairing { Pairing }
 import ./score { Entry, Score }
@@ -40,7 +40,7 @@ fn name_column(scoring: Scoring, shown: Pairing?) -> Column {
   var cells: Column = [Cell { text: "Hole", style: strong }, Cell { text: "Rank", style: muted }]
   for at, player in scoring.card.players {
     name = name_labels.fit(scoring.card, player.name, name_width)
-    cells.push(Cell { text: name, style: Style { bold: at == scoring.player } })
+    cells.push(Cell { text: name, style: Style { bold: at == scoring.selected.player } })
     cells.push(Cell { text: handicap_label(scoring.card, shown, at), style: muted })
   }
 
@@ -50,7 +50,10 @@ fn name_column(scoring: Scoring, shown: Pairing?) -> Column {
 fn hole_column(scoring: Scoring, rounds: [List<Entry>], skins: Skins, hole: Size) -> Column {
   prize = skins.prizes.get(hole)
   var cells: Column = [
-    Cell { text: "{hole + 1}", style: Style { bold: true, underline: hole == scoring.hole } },
+    Cell {
+      text: "{hole + 1}",
+      style: Style { bold: true, underline: hole == scoring.selected.hole },
+    },
     Cell { text: "{scoring.card.ranks[hole]}", style: muted },
   ]
   for player, round in rounds {
@@ -59,7 +62,7 @@ fn hole_column(scoring: Scoring, rounds: [List<Entry>], skins: Skins, hole: Size
       color: if has_won { :green } else if round[hole].score is :picked_up { :red } else { :usual },
       bold: has_won,
       underline: has_won,
-      reverse: (player, hole) == (scoring.player, scoring.hole),
+      reverse: scoring.selected == Box { player, hole },
     }
 
     cells.push(Cell { text: score_text(round[hole].score).pad_start(2), style })
@@ -146,7 +149,7 @@ pub fn draw(edit frame: Frame, scoring: Scoring, shown: Pairing? = none) {
 
   // One column is kept for the mark that says there are more holes.
   page_size = max((frame.columns - name_width - 1 - sums.size * total_width) / hole_width, 1)
-  first = scoring.hole / page_size * page_size
+  first = scoring.selected.hole / page_size * page_size
   page = holes[first..].first_items(page_size)
 
   for row, cell in name_column(scoring, shown) {

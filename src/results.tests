@@ -1,3 +1,4 @@
+import ./card { Box }
 import ./model
 import ./samples { Agreement, Sketch, Stage, comeback, finished_card, four_ball, listing, player }
 import ./terms { Terms }
@@ -106,6 +107,6 @@ test "the front has the odd hole, and strokes stay where they fall on the whole 
   var card = Card.new([4, 5, 3, 1, 2], players, Terms { has_front_and_back: true })
   expect margins(card) == [("Ann v Bob", 0, 0), ("Bob v Ann", 2, 0), ("Bob v Ann", 2, 0)]
 
-  card.write(0, 2, :blank)
+  card.write(Box { player: 0, hole: 2 }, :blank)
   expect margins(card)[..2] == [("Ann v Bob", 0, 1), ("Bob v Ann", 2, 0)]
 }

@@ -70,17 +70,17 @@ pub fn comeback() -> Card {
 }
 
 // The scores are close together, so that ties are common.
-pub table Box | score: Score {
-  three       | :holed(3)
-  four        | :holed(4)
-  five        | :holed(5)
-  six         | :holed(6)
-  pick_up     | :picked_up
+pub table CloseScore | score: Score {
+  three              | :holed(3)
+  four               | :holed(4)
+  five               | :holed(5)
+  six                | :holed(6)
+  pick_up            | :picked_up
 }
 
 pub type SmallHandicap = i32 where -3 <= it <= 12
 
-pub data SketchedHole { difficulty: u8, boxes: [Box; 4] }
+pub data SketchedHole { difficulty: u8, boxes: [CloseScore; 4] }
 
 // What a test generates to get a valid card.
 pub data Sketch {

@@ -14,7 +14,7 @@ test "scores fill a hole, then the next, and stop at the last box" {
   scoring.pick_up()
   scoring.type_digit(3)
   scoring.type_digit(9)
-  expect scoring.shows("4 3", "X 9") and (scoring.player, scoring.hole) == (1, 1)
+  expect scoring.shows("4 3", "X 9") and scoring.selected == Box { player: 1, hole: 1 }
 }
 
 test "a 1 starts a score of 10 to 19, unless the selection moves first" {
@@ -51,13 +51,13 @@ test "backspace takes back the last score, and no more" {
   expect scoring.shows("4 _", "5 _")
 
   for _ in 0..4 { scoring.backspace() }
-  expect scoring.shows("4 _", "5 _") and (scoring.player, scoring.hole) == (0, 1)
+  expect scoring.shows("4 _", "5 _") and scoring.selected == Box { player: 0, hole: 1 }
 }
 
 test "a round carries on at its first blank box" {
   var card = finished_card()
-  card.write(0, 3, :blank)
-  card.write(2, 1, :blank)
+  card.write(Box { player: 0, hole: 3 }, :blank)
+  card.write(Box { player: 2, hole: 1 }, :blank)
   scoring = Scoring.new(card)
-  expect (scoring.player, scoring.hole) == (2, 1)
+  expect scoring.selected == Box { player: 2, hole: 1 }
 }

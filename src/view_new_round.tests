@@ -1,5 +1,5 @@
 // Starting a new round from an earlier card.
-import ./card { Card }
+import ./card { Box, Card }
 import ./keys { enter_through, escape, remove_player, set_ranks, submit }
 import ./model
 import ./samples { Agreement, Sketch, Stage, last_week, listing, player }
@@ -33,9 +33,9 @@ test "a new round can drop a player and holes that had scores" {
 }
 
 // Returns the card that Enter alone leads to from a new round's form, with its selected box.
-fn uncorrected_round(earlier: Card) -> (Card, (Size, Size)) {
+fn uncorrected_round(earlier: Card) -> (Card, Box) {
   scoring = Screen.new_round(earlier).after(enter_through(earlier.players.size)).scoring()
-  (scoring.card, (scoring.player, scoring.hole))
+  (scoring.card, scoring.selected)
 }
 
 test "going through a new round's form changes nothing in it" (
@@ -45,7 +45,8 @@ test "going through a new round's form changes nothing in it" (
 ) {
   earlier = agreement.on(sketch.card(each(2, 3, 4), stage))
   (card, selected) = uncorrected_round(earlier)
-  expect (card.ranks, card.players, card.terms) == model.new_round(earlier) and selected == (0, 0)
+  expect (card.ranks, card.players, card.terms) == model.new_round(earlier)
+  expect selected == Box { player: 0, hole: 0 }
 }
 
 test "a name that was edited by hand comes over, less the spaces around it" (middle: Text) {
