@@ -13,19 +13,26 @@ import ./scoring { Digit, Scoring }
 // With this for the names, the longest title just fits on a terminal of 80 columns.
 const title_names_width = 36
 
-// `shown_match` is a position among the card's pairings, or none for the usual card.
-pub fn show(edit scoring: Scoring, file: CardFile, shown_match: Size? = none) {
+// The match whose strokes are shown. `position` counts from 0, among the card's `match_count`.
+pub data ShownMatch { pairing: Pairing, position: Size, match_count: Size }
+
+pub fn ShownMatch.new(card: Card, position: Size) -> ShownMatch {
+  pairings = card.pairings()
+  ShownMatch { pairing: pairings[position], position, match_count: pairings.size }
+}
+
+// With no match shown, it's the usual card.
+pub fn show(edit scoring: Scoring, file: CardFile, shown: ShownMatch? = none) {
   is_complete = scoring.card.is_finished() and file.holds(scoring.card)
-  shown = shown_match.map(at => scoring.card.pairings()[at])
-  ui.panel(title(scoring.card, is_complete, shown_match), () => {
+  ui.panel(title(scoring.card, is_complete, shown), () => {
     ui.canvas(
       height: :fixed(grid.height(scoring.card)),
-      (edit frame) => grid.draw(edit frame, scoring, shown),
+      (edit frame) => grid.draw(edit frame, scoring, shown?.pairing),
     )
   })
 
-  results_view.show(scoring.card, shown_match)
-  ui.label(selected_box(scoring, shown))
+  results_view.show(scoring.card, shown?.position)
+  ui.label(selected_box(scoring, shown?.pairing))
   ui.label(
     "1-9 score  x pick up  +/- adjust  arrows  Bksp erase  m match  e setup  q quit",
     style: ui.theme().muted,
@@ -40,19 +47,18 @@ table plain_key(event: tui.Event) -> tui.Key? {
   else                    => none
 }
 
-fn title(card: Card, is_complete: Bool, shown_match: Size?) -> Text {
-  at = shown_match
+fn title(card: Card, is_complete: Bool, shown: ShownMatch?) -> Text {
+  game = shown
     else return if is_complete { "Finished, and saved with its results" } else { "Golf scorecard" }
 
-  pairings = card.pairings()
   (first, second) = name_labels.fit_sides(
     card,
-    pairings[at].first.map(player => card.players[player].name),
-    pairings[at].second.map(player => card.players[player].name),
+    game.pairing.first.map(player => card.players[player].name),
+    game.pairing.second.map(player => card.players[player].name),
     title_names_width,
   )
   status = if is_complete { "Finished, and saved. " } else { "" }
-  "{status}Match {at + 1} of {pairings.size}: {first} v {second}"
+  "{status}Match {game.position + 1} of {game.match_count}: {first} v {second}"
 }
 
 // How many boxes come before this one in typing order, which is a hole at a time.

@@ -2,7 +2,7 @@
 import extra/term_ui as ui
 import ./app { App }
 import ./card_file { CardFile }
-import ./card_view
+import ./card_view { ShownMatch }
 import ./setup_view
 
 pub fn show(edit app: App, file: CardFile) {
@@ -14,7 +14,8 @@ pub fn show(edit app: App, file: CardFile) {
     if ui.is_pressed(:char('q'), mods: :ctrl, help: "quit") { ui.quit() }
     ui.key_help()
   } else if edit app.scoring is some(scoring) {
-    card_view.show(edit scoring, file, app.shown_match)
+    shown = app.shown_match.map(position => ShownMatch.new(scoring.card, position))
+    card_view.show(edit scoring, file, shown)
     if ui.is_pressed(:char('m')) { app.show_next_match() }
     if ui.is_pressed(:char('e')) { app.open_form() }
     if ui.is_pressed(:char('q')) { ui.quit() }
