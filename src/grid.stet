@@ -2,11 +2,11 @@
 // a row of handicap strokes beneath it.
 import extra/tui { Frame, Style, display_width }
 import ./card { Box, Card }
+import ./handicap { handicap_text }
 import ./name_labels
 import ./pairing { Pairing }
 import ./score { Entry, Score }
 import ./scoring { Scoring }
-import ./setup { handicap_text }
 import ./skins { Skins }
 import ./stroke_play { Total }
 

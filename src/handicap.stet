@@ -1,7 +1,14 @@
-// Spreads a player's handicap over the holes.
+// A player's handicap: how it's written, and how it's spread over the holes.
 
 // A negative handicap is what golfers call a plus handicap: the player gives strokes back.
 pub type Handicap = i32
+
+// Golfers write +2 for a player who gives two strokes back, so it means the same as -2.
+pub fn parse_handicap(text: Str) -> Handicap? { Handicap.of(try text.replace("+", "-").to_int()) }
+
+pub fn handicap_text(handicap: Int) -> Text {
+  if handicap < 0 { "+{-handicap}" } else { "{handicap}" }
+}
 
 // A hole's difficulty, where 1 is the hardest.
 pub type Rank = Int where it >= 1

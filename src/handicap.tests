@@ -32,3 +32,9 @@ test "it's the same as dealing the strokes out one at a time" (handicap: u8, dra
 
   expect allot(handicap, ranks) == dealt
 }
+
+expect parse_handicap("-2") == -2
+
+test "a handicap reads back as it's shown" (handicap: Handicap) {
+  expect parse_handicap(handicap_text(handicap)) == handicap
+}

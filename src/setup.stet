@@ -1,7 +1,7 @@
 // The form in which the course, the players and the terms of their matches are entered.
 import unicode
 import ./card { Card, Invalid, Player, max_players }
-import ./handicap { Handicap, Rank }
+import ./handicap { Rank, handicap_text, parse_handicap }
 import ./names
 import ./pairing { Pairing, Side }
 import ./score { Score }
@@ -40,13 +40,6 @@ fn ranks_text(ranks: [Rank]) -> Text { ranks.map(rank => "{rank}").join(" ") }
 
 fn not_a_rank(word: Str) -> Mistake {
   Mistake { message: "\"{word}\" isn't a rank. Use whole numbers, with 1 for the hardest hole." }
-}
-
-// Golfers write +2 for a player who gives two strokes back, so it means the same as -2.
-fn parse_handicap(text: Str) -> Handicap? { Handicap.of(try text.replace("+", "-").to_int()) }
-
-pub fn handicap_text(handicap: Int) -> Text {
-  if handicap < 0 { "+{-handicap}" } else { "{handicap}" }
 }
 
 // Adds or drops holes at the end, but never drops a score.

@@ -1,4 +1,5 @@
 import extra/tui
+import ./handicap { Handicap }
 import ./model
 import ./samples { Agreement, Sketch, Stage, finished_card, four_ball, last_week, listing, player }
 
@@ -109,12 +110,6 @@ test "no character that's ignorable, or that the screen leaves out, tells two na
       }
     }
   }
-}
-
-expect parse_handicap("-2") == -2
-
-test "a handicap reads back as it's shown" (handicap: Handicap) {
-  expect parse_handicap(handicap_text(handicap)) == handicap
 }
 
 test "a form that's submitted as it was opened changes nothing" (
