@@ -168,32 +168,34 @@ pub spec fn Card.entries_of(self, player: Int) -> [Entry] {
   range_list(0, @ranks.size).map(hole => @entry(player, hole))
 }
 
-// Returns a player's scores, each with the handicap strokes that they get on that hole.
-pub fn Card.round(self, player: Size) -> List<Entry> {
+// Returns a player's scores, each with the strokes that their own handicap gives them on that hole.
+pub fn Card.player_entries(self, player: Size) -> List<Entry> {
   require player < @players.size
   claim result.size == @ranks.size
   claim every hole, entry in result { entry.score == @players[player].scores[hole] }
   claim result == @entries_of(player)
   claim result.sum(entry => entry.allowance) == @players[player].handicap
 
-  @round_off(player, @players[player].handicap)
+  @entries_with_handicap(player, @players[player].handicap)
 }
 
-fn Card.round_off(self, player: Size, handicap: Int) -> List<Entry> {
+// Returns a player's scores, with this handicap spread over them.
+fn Card.entries_with_handicap(self, player: Size, handicap: Int) -> List<Entry> {
   allowances = allot(handicap, @ranks)
-  var round = List<Entry>()
+  var entries = List<Entry>()
   for hole, allowance in allowances {
-    round.push(Entry { score: @players[player].scores[hole], allowance })
+    entries.push(Entry { score: @players[player].scores[hole], allowance })
   }
 
-  round
+  entries
 }
 
-pub fn Card.rounds(self) -> List<List<Entry>> {
+// Returns each player's entries.
+pub fn Card.all_entries(self) -> List<List<Entry>> {
   claim result.size == @players.size
-  claim every player, round in result { round == @entries_of(player) }
+  claim every player, row in result { row == @entries_of(player) }
 
-  List.filled_by(@players.size, player => @round(player))
+  List.filled_by(@players.size, player => @player_entries(player))
 }
 
 // Returns each player's stroke play total, which is none if it's incomplete.
@@ -204,7 +206,7 @@ pub fn Card.totals(self) -> List<stroke_play.Total?> {
   // If I pick up, it's my total that's incomplete, and nobody else's.
   claim every player, total in result { (total is none) == @players[player].scores.has(:picked_up) }
 
-  @rounds().map(round => stroke_play.total(round))
+  @all_entries().map(row => stroke_play.total(row))
 }
 
 // Returns who plays whom.
@@ -261,7 +263,7 @@ spec fn Card.entry_in(self, pairing: Pairing, player: Int, hole: Int) -> Entry {
 }
 
 // Returns a player's scores, each with the strokes that they get on that hole in this match.
-pub fn Card.round_in(self, pairing: Pairing, player: Size) -> List<Entry> {
+pub fn Card.entries_in(self, pairing: Pairing, player: Size) -> List<Entry> {
   require player < @players.size
   claim result.size == @ranks.size
   claim if pairing.is_playable(@players.size) and pairing.has(player) {
@@ -275,7 +277,7 @@ pub fn Card.round_in(self, pairing: Pairing, player: Size) -> List<Entry> {
     every entry in result { entry.allowance == 0 }
   }
 
-  @round_off(player, @handicap_in(pairing, player) else 0)
+  @entries_with_handicap(player, @handicap_in(pairing, player) else 0)
 }
 
 // How a match stands on one part of the course.
@@ -316,19 +318,19 @@ spec fn Card.outcomes(self, pairing: Pairing) -> [match_play.Outcome] {
   range_list(0, @ranks.size).map(hole => @outcome(pairing, hole))
 }
 
-// Returns the entry that counts for a side on one hole. `rounds` has each player's.
-fn side_entry(side: Side, rounds: [List<Entry>], hole: Size) -> Entry {
-  mine = rounds[side[0]][hole]
-  if side.size == 1 { mine } else { match_play.better_ball(mine, rounds[side[1]][hole]) }
+// Returns the entry that counts for a side on one hole. `rows` has each player's entries.
+fn side_entry(side: Side, rows: [List<Entry>], hole: Size) -> Entry {
+  mine = rows[side[0]][hole]
+  if side.size == 1 { mine } else { match_play.better_ball(mine, rows[side[1]][hole]) }
 }
 
 // Returns how each hole went for the first side, in the card's order.
-fn Card.play(self, pairing: Pairing, rounds: [List<Entry>]) -> List<match_play.Outcome> {
-  proved require pairing.is_playable(@players.size) and rounds.size == @players.size
-  proved require every player, round in rounds {
-    round.size == @ranks.size
+fn Card.play(self, pairing: Pairing, rows: [List<Entry>]) -> List<match_play.Outcome> {
+  proved require pairing.is_playable(@players.size) and rows.size == @players.size
+  proved require every player, row in rows {
+    row.size == @ranks.size
       and if pairing.has(player) {
-        every hole, entry in round { entry == @entry_in(pairing, player, hole) }
+        every hole, entry in row { entry == @entry_in(pairing, player, hole) }
       }
   }
 
@@ -336,8 +338,8 @@ fn Card.play(self, pairing: Pairing, rounds: [List<Entry>]) -> List<match_play.O
 
   List.filled_by(@ranks.size, hole => {
     match_play.outcome(
-      side_entry(pairing.first, rounds, hole),
-      side_entry(pairing.second, rounds, hole),
+      side_entry(pairing.first, rows, hole),
+      side_entry(pairing.second, rows, hole),
     )
   })
 }
@@ -368,13 +370,13 @@ pub fn Card.matches(self) -> List<Match> {
   }
 
   // With full strokes the matches share these, which saves spreading the handicaps for each.
-  full_rounds = @rounds()
+  with_full_strokes = @all_entries()
   var matches = List<Match>()
   for pairing in @pairings() {
     holes = if @terms.is_off_the_lowest {
-      @play(pairing, List.filled_by(@players.size, player => @round_in(pairing, player)))
+      @play(pairing, List.filled_by(@players.size, player => @entries_in(pairing, player)))
     } else {
-      @play(pairing, full_rounds)
+      @play(pairing, with_full_strokes)
     }
 
     for part in @terms.parts() {
@@ -399,8 +401,8 @@ pub fn Card.skins(self) -> Skins {
   // On a finished card, every hole's point has been won or is still carried.
   claim if @is_finished() { result.points.sum() + result.carried == @ranks.size }
 
-  rounds = @rounds()
-  skins.settle(List.filled_by(@ranks.size, hole => rounds.map(round => round[hole])), rounds.size)
+  rows = @all_entries()
+  skins.settle(List.filled_by(@ranks.size, hole => rows.map(row => row[hole])), rows.size)
 }
 
 // Whatever the group agrees about its matches, stroke play and skins come out the same.

@@ -61,7 +61,7 @@ test "a hole on which everyone picks up is halved, and its point carries" {
 
 test "a card agrees with a plain model of the spec, at any stage of the round" (sketch: Sketch) {
   card = sketch.card(each(2, 3, 4), each(Stage.all))
-  expect card.rounds().map(round => round.map(entry => entry.allowance))
+  expect card.all_entries().map(row => row.map(entry => entry.allowance))
     == card.players.map(golfer => model.strokes(golfer, card.ranks))
   expect card.totals() == model.totals(card)
   expect card.matches() == model.matches(card)
@@ -83,7 +83,7 @@ test "agreed matches follow the model, and leave the other contests alone" (
   expect card.matches() == model.matches(card)
   for game in card.pairings() {
     for row, golfer in model.players_for(card, game) {
-      expect card.round_in(game, row).map(entry => entry.allowance)
+      expect card.entries_in(game, row).map(entry => entry.allowance)
         == model.strokes(golfer, card.ranks)
     }
   }

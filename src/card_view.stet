@@ -186,7 +186,7 @@ fn selected_box(scoring: Scoring, shown: Pairing?) -> Text {
   }
 
   box = scoring.selected
-  entry = grid.marked_round(scoring.card, shown, box.player)[box.hole]
+  entry = grid.marked_entries(scoring.card, shown, box.player)[box.hole]
   strokes = entry.allowance.abs().with_noun("stroke", "strokes")
   allowance = match entry.allowance.sign() {
     1 => "gets {strokes}"

@@ -26,8 +26,8 @@ type Column = List<Cell>
 pub fn height(card: Card) -> Int { 2 * card.players.size + 3 }
 
 // Returns a player's scores with the strokes that are marked: the shown match's, or else their own.
-pub fn marked_round(card: Card, shown: Pairing?, player: Size) -> List<Entry> {
-  if shown is some(game) { card.round_in(game, player) } else { card.round(player) }
+pub fn marked_entries(card: Card, shown: Pairing?, player: Size) -> List<Entry> {
+  if shown is some(game) { card.entries_in(game, player) } else { card.player_entries(player) }
 }
 
 fn handicap_label(card: Card, shown: Pairing?, player: Size) -> Text {
@@ -47,7 +47,7 @@ fn name_column(scoring: Scoring, shown: Pairing?) -> Column {
   cells + [Cell { text: "Skins" }]
 }
 
-fn hole_column(scoring: Scoring, rounds: [List<Entry>], skins: Skins, hole: Size) -> Column {
+fn hole_column(scoring: Scoring, all_entries: [List<Entry>], skins: Skins, hole: Size) -> Column {
   prize = skins.prizes.get(hole)
   var cells: Column = [
     Cell {
@@ -56,17 +56,26 @@ fn hole_column(scoring: Scoring, rounds: [List<Entry>], skins: Skins, hole: Size
     },
     Cell { text: "{scoring.card.ranks[hole]}", style: muted },
   ]
-  for player, round in rounds {
+  for player, entries in all_entries {
     has_won = prize is some(settled) and settled.winner == player
     style = Style {
-      color: if has_won { :green } else if round[hole].score is :picked_up { :red } else { :usual },
+      color: if has_won {
+        :green
+      } else if entries[hole].score is :picked_up {
+        :red
+      } else {
+        :usual
+      },
       bold: has_won,
       underline: has_won,
       reverse: scoring.selected == Box { player, hole },
     }
 
-    cells.push(Cell { text: score_text(round[hole].score).pad_start(2), style })
-    cells.push(Cell { text: allowance_marks(round[hole].allowance), style: Style { color: :cyan } })
+    cells.push(Cell { text: score_text(entries[hole].score).pad_start(2), style })
+    cells.push(Cell {
+      text: allowance_marks(entries[hole].allowance),
+      style: Style { color: :cyan },
+    })
   }
 
   cells.push(match prize {
@@ -138,9 +147,9 @@ fn put_columns(edit frame: Frame, left: Int, width: Int, columns: [Column]) -> I
 // If the holes don't all fit, this draws the page of them that has the selected box.
 pub fn draw(edit frame: Frame, scoring: Scoring, shown: Pairing? = none) {
   card = scoring.card
-  rounds = List.filled_by(card.players.size, player => marked_round(card, shown, player))
+  all_entries = List.filled_by(card.players.size, player => marked_entries(card, shown, player))
   (skins, totals) = (card.skins(), card.totals())
-  holes = List.filled_by(card.ranks.size, hole => hole_column(scoring, rounds, skins, hole))
+  holes = List.filled_by(card.ranks.size, hole => hole_column(scoring, all_entries, skins, hole))
   sums = [
     total_column("Gross", totals, sum => sum.gross),
     total_column("Net", totals, sum => sum.net),

@@ -13,16 +13,16 @@ spec fn received(entry: Entry) -> Int {
 }
 
 // Returns none if the player has picked up, which leaves the total incomplete.
-pub fn total(round: [Entry]) -> Total? {
-  claim (result is none) == round.any(entry => entry.score is :picked_up)
+pub fn total(entries: [Entry]) -> Total? {
+  claim (result is none) == entries.any(entry => entry.score is :picked_up)
   claim if result is some(sum) {
-    sum.holes == round.count(entry => entry.score is :holed(_))
-      and sum.gross == round.sum(entry => taken(entry))
-      and sum.net == sum.gross - round.sum(entry => received(entry))
+    sum.holes == entries.count(entry => entry.score is :holed(_))
+      and sum.gross == entries.sum(entry => taken(entry))
+      and sum.net == sum.gross - entries.sum(entry => received(entry))
   }
 
   var sum = Total {}
-  for entry in round {
+  for entry in entries {
     match entry.score {
       :blank => {}
       :picked_up => return none

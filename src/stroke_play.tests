@@ -1,15 +1,15 @@
 test "only the strokes on holes that were played come off the total" {
-  round = [
+  entries = [
     Entry { score: :holed(5), allowance: 1 },
     Entry { score: :blank, allowance: 2 },
     Entry { score: :holed(4), allowance: 0 },
   ]
-  expect total(round) == Total { holes: 2, gross: 9, net: 8 }
+  expect total(entries) == Total { holes: 2, gross: 9, net: 8 }
 }
 
 test "picking up leaves the total incomplete" {
-  round = [Entry { score: :picked_up, allowance: 1 }, Entry { score: :holed(4), allowance: 0 }]
-  expect total(round) is none
+  entries = [Entry { score: :picked_up, allowance: 1 }, Entry { score: :holed(4), allowance: 0 }]
+  expect total(entries) is none
 }
 
 test "equal adjusted totals share a place, and an incomplete total has none" {
