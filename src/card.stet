@@ -2,13 +2,12 @@
 // worked out from it afresh, so correcting a score corrects them all.
 import unicode
 import ./handicap { Handicap, Rank, allot, strokes_on }
-import ./match_play
 import ./names
-import ./pairing { Pairing, Side, every_pair, is_every_pair }
-import ./score { Entry, Score, is_better }
+import ./pairing { Pairing, every_pair, is_every_pair }
+import ./score { Entry, Score }
 import ./skins { Skins }
 import ./stroke_play
-import ./terms { Part, Terms }
+import ./terms { Terms }
 
 pub const min_players = 2
 pub const max_players = 4
@@ -180,7 +179,7 @@ pub fn Card.player_entries(self, player: Size) -> List<Entry> {
 }
 
 // Returns a player's scores, with this handicap spread over them.
-fn Card.entries_with_handicap(self, player: Size, handicap: Int) -> List<Entry> {
+pub fn Card.entries_with_handicap(self, player: Size, handicap: Int) -> List<Entry> {
   allowances = allot(handicap, @ranks)
   var entries = List<Entry>()
   for hole, allowance in allowances {
@@ -220,172 +219,6 @@ pub fn Card.pairings(self) -> List<Pairing> {
   claim every pairing in result { pairing.is_playable(@players.size) }
 
   if @terms.pairings.is_empty() { every_pair(@players.size) } else { @terms.pairings }
-}
-
-// What each of a match's players gives up from their own handicap.
-spec fn Card.deduction(self, pairing: Pairing) -> Int {
-  require pairing.is_playable(@players.size)
-
-  if not @terms.is_off_the_lowest { return 0 }
-  (us, them) = (pairing.first, pairing.second)
-  min(
-    min(@players[us[0]].handicap, @players[us[us.size - 1]].handicap),
-    min(@players[them[0]].handicap, @players[them[them.size - 1]].handicap),
-  )
-}
-
-// Returns a player's handicap for a match, or none if they aren't in it.
-pub fn Card.handicap_in(self, pairing: Pairing, player: Size) -> Int? {
-  require player < @players.size
-  claim (result is not none) == pairing.has(player)
-  claim if pairing.is_playable(@players.size) and result is some(handicap) {
-    handicap == @players[player].handicap - @deduction(pairing)
-  }
-
-  // Off the lowest, nobody gives strokes back.
-  claim if @terms.is_off_the_lowest and result is some(handicap) { handicap >= 0 }
-
-  if not pairing.has(player) { return none }
-  own = Int(@players[player].handicap)
-  if not @terms.is_off_the_lowest { return own }
-  handicaps = (pairing.first + pairing.second).map(each => @players[each].handicap)
-  own - (handicaps.min() else panic("this player is in the match"))
-}
-
-// What one of a match's players scored on a hole, with the strokes that they get in that match.
-spec fn Card.entry_in(self, pairing: Pairing, player: Int, hole: Int) -> Entry {
-  require pairing.is_playable(@players.size)
-  require 0 <= player < @players.size and 0 <= hole < @ranks.size
-
-  golfer = @players[player]
-  allowance = strokes_on(golfer.handicap - @deduction(pairing), @ranks, hole)
-  Entry { score: golfer.scores[hole], allowance }
-}
-
-// Returns a player's scores, each with the strokes that they get on that hole in this match.
-pub fn Card.entries_in(self, pairing: Pairing, player: Size) -> List<Entry> {
-  require player < @players.size
-  claim result.size == @ranks.size
-  claim if pairing.is_playable(@players.size) and pairing.has(player) {
-    every hole, entry in result { entry == @entry_in(pairing, player, hole) }
-  }
-
-  // My strokes add up to my handicap for the match, and I have none in anyone else's.
-  claim if @handicap_in(pairing, player) is some(handicap) {
-    result.sum(entry => entry.allowance) == handicap
-  } else {
-    every entry in result { entry.allowance == 0 }
-  }
-
-  @entries_with_handicap(player, @handicap_in(pairing, player) else 0)
-}
-
-// How a match stands on one part of the course.
-pub data Match { pairing: Pairing, part: Part, standing: match_play.Standing }
-
-// One of us beats every opponent.
-spec fn Card.wins_hole(self, pairing: Pairing, us: Side, them: Side, hole: Int) -> Bool {
-  require pairing.is_playable(@players.size) and 0 <= hole < @ranks.size
-  require every player in us { player < @players.size }
-  require every player in them { player < @players.size }
-
-  any player in us {
-    every opponent in them {
-      is_better(@entry_in(pairing, player, hole), @entry_in(pairing, opponent, hole))
-    }
-  }
-}
-
-// How a hole went for the first side.
-spec fn Card.outcome(self, pairing: Pairing, hole: Int) -> match_play.Outcome {
-  require pairing.is_playable(@players.size) and 0 <= hole < @ranks.size
-
-  if pairing.first.any(player => @players[player].scores[hole] is :blank)
-      or pairing.second.any(player => @players[player].scores[hole] is :blank) {
-    :unplayed
-  } else if @wins_hole(pairing, pairing.first, pairing.second, hole) {
-    :won
-  } else if @wins_hole(pairing, pairing.second, pairing.first, hole) {
-    :lost
-  } else {
-    :halved
-  }
-}
-
-spec fn Card.outcomes(self, pairing: Pairing) -> [match_play.Outcome] {
-  require pairing.is_playable(@players.size)
-
-  range_list(0, @ranks.size).map(hole => @outcome(pairing, hole))
-}
-
-// Returns the entry that counts for a side on one hole. `rows` has each player's entries.
-fn side_entry(side: Side, rows: [List<Entry>], hole: Size) -> Entry {
-  mine = rows[side[0]][hole]
-  if side.size == 1 { mine } else { match_play.better_ball(mine, rows[side[1]][hole]) }
-}
-
-// Returns how each hole went for the first side, in the card's order.
-fn Card.play(self, pairing: Pairing, rows: [List<Entry>]) -> List<match_play.Outcome> {
-  proved require pairing.is_playable(@players.size) and rows.size == @players.size
-  proved require every player, row in rows {
-    row.size == @ranks.size
-      and if pairing.has(player) {
-        every hole, entry in row { entry == @entry_in(pairing, player, hole) }
-      }
-  }
-
-  claim result == @outcomes(pairing)
-
-  List.filled_by(@ranks.size, hole => {
-    match_play.outcome(
-      side_entry(pairing.first, rows, hole),
-      side_entry(pairing.second, rows, hole),
-    )
-  })
-}
-
-// Returns each match's parts, in order.
-pub fn Card.matches(self) -> List<Match> {
-  spec parts = @terms.parts()
-  claim result.size == @pairings().size * parts.size
-  claim every at, game in result {
-    game.pairing == @pairings()[at / parts.size] and game.part == parts[at % parts.size]
-  }
-
-  // Each part is scored from its own holes alone, with the strokes that fall on them.
-  claim every game in result {
-    (first, end) = game.part.holes(@ranks.size)
-    game.standing == match_play.standing(@outcomes(game.pairing)[first..end])
-  }
-
-  claim every game in result {
-    (game.standing.won_on is not none) == (game.standing.lead.abs() > game.standing.holes_left)
-  }
-
-  // A finished card leaves no match open.
-  claim if @is_finished() {
-    every game in result {
-      game.standing.won_on is not none or game.standing.holes_left == 0
-    }
-  }
-
-  // With full strokes the matches share these, which saves spreading the handicaps for each.
-  with_full_strokes = @all_entries()
-  var matches = List<Match>()
-  for pairing in @pairings() {
-    holes = if @terms.is_off_the_lowest {
-      @play(pairing, List.filled_by(@players.size, player => @entries_in(pairing, player)))
-    } else {
-      @play(pairing, with_full_strokes)
-    }
-
-    for part in @terms.parts() {
-      (first, end) = part.holes(@ranks.size)
-      matches.push(Match { pairing, part, standing: match_play.standing(holes[first..end]) })
-    }
-  }
-
-  matches
 }
 
 pub spec fn Card.entries_on(self, hole: Int) -> [Entry] {

@@ -1,4 +1,5 @@
 import ./match_play { Standing }
+import ./matches
 import ./model
 import ./samples {
   Agreement, Sketch, Stage, every_match, finished_card, four_ball, listing, player,
@@ -10,7 +11,7 @@ test "one card scores all three contests" {
   expect card.is_finished()
   expect card.totals()
     == [Total { holes: 4, gross: 16, net: 16 }, Total { holes: 4, gross: 18, net: 16 }, none]
-  expect card.matches().map(game => (game.pairing, game.standing)) == [
+  expect matches.standings(card).map(game => (game.pairing, game.standing)) == [
     (Pairing { first: [0], second: [1] }, Standing { lead: 2, holes_left: 1, won_on: 2 }),
     (Pairing { first: [0], second: [2] }, Standing { lead: 3, holes_left: 1, won_on: 2 }),
     (Pairing { first: [1], second: [2] }, Standing { lead: 2, holes_left: 1, won_on: 2 }),
@@ -21,7 +22,7 @@ test "one card scores all three contests" {
 test "correcting a score reopens a match" {
   var card = finished_card()
   card.write(Box { player: 0, hole: 2 }, :holed(5))
-  expect card.matches()[0].standing == Standing { lead: -1, holes_left: 0, won_on: 3 }
+  expect matches.standings(card)[0].standing == Standing { lead: -1, holes_left: 0, won_on: 3 }
 
   card.write(Box { player: 0, hole: 2 }, :blank)
   expect not card.is_finished()
@@ -42,20 +43,9 @@ test "a card is refused unless its holes and players make sense" {
   expect Card.new([1, 2], [ann, player("Bob", 0, "_")]) fails Invalid.wrong_score_count("Bob")
 }
 
-test "a match is won on the hole that settles it, even after a skipped one" {
-  card = Card.new([1, 2, 3, 4], [player("Ann", 0, "_ 4 4 4"), player("Bob", 0, "4 5 5 5")])
-  expect card.matches()[0].standing == Standing { lead: 3, holes_left: 1, won_on: 3 }
-}
-
-test "a skipped hole counts in its place, even if that changes an ended match's margin" {
-  var card = Card.new([1, 2, 3, 4], [player("Ann", 0, "_ 4 4 4"), player("Bob", 0, "4 5 5 5")])
-  card.write(Box { player: 0, hole: 0 }, :holed(5))
-  expect card.matches()[0].standing == Standing { lead: 2, holes_left: 0, won_on: 3 }
-}
-
 test "a hole on which everyone picks up is halved, and its point carries" {
   card = Card.new([1, 2], [player("Ann", 0, "X 4"), player("Bob", 1, "X 5")])
-  expect card.matches()[0].standing == Standing { lead: 1, holes_left: 0, won_on: 1 }
+  expect matches.standings(card)[0].standing == Standing { lead: 1, holes_left: 0, won_on: 1 }
   expect card.skins().points == [2, 0]
 }
 
@@ -64,14 +54,14 @@ test "a card agrees with a plain model of the spec, at any stage of the round" (
   expect card.all_entries().map(row => row.map(entry => entry.allowance))
     == card.players.map(golfer => model.strokes(golfer, card.ranks))
   expect card.totals() == model.totals(card)
-  expect card.matches() == model.matches(card)
+  expect matches.standings(card) == model.matches(card)
   expect card.skins() == model.skins(card)
 }
 
 test "a card is refused unless its players can play its matches" {
   card = finished_card()
   expect Card.new(card.ranks, card.players, listing("1v4")) fails Invalid.matches(:no_player(4))
-  expect four_ball(listing(every_match)).matches().size == 21
+  expect matches.standings(four_ball(listing(every_match))).size == 21
 }
 
 test "agreed matches follow the model, and leave the other contests alone" (
@@ -80,24 +70,15 @@ test "agreed matches follow the model, and leave the other contests alone" (
 ) {
   usual = sketch.card(each(2, 3, 4), each(Stage.all))
   card = agreement.on(usual)
-  expect card.matches() == model.matches(card)
+  expect matches.standings(card) == model.matches(card)
   for game in card.pairings() {
     for row, golfer in model.players_for(card, game) {
-      expect card.entries_in(game, row).map(entry => entry.allowance)
+      expect matches.entries_in(card, game, row).map(entry => entry.allowance)
         == model.strokes(golfer, card.ranks)
     }
   }
 
   expect card.totals() == usual.totals() and card.skins() == usual.skins()
-}
-
-test "off the lowest, a plus handicap adds to the other player's" {
-  (low, high, gap) = each((-2, 10, 12), (i32.min_value(), i32.max_value(), 4_294_967_295))
-  players = [player("Ann", low, "4 4"), player("Bob", high, "4 4")]
-  card = Card.new([1, 2], players, Terms { is_off_the_lowest: true })
-  game = card.matches()[0]
-  expect card.handicap_in(game.pairing, 0) == 0 and card.handicap_in(game.pairing, 1) == gap
-  expect game.standing.lead == -2
 }
 
 test "a course of one hole has no front and back" {

@@ -3,6 +3,7 @@
 import extra/tui { Frame, Style, display_width }
 import ./card { Box, Card }
 import ./handicap { handicap_text }
+import ./matches
 import ./name_labels
 import ./pairing { Pairing }
 import ./score { Entry, Score }
@@ -27,12 +28,16 @@ pub fn height(card: Card) -> Int { 2 * card.players.size + 3 }
 
 // Returns a player's scores with the strokes that are marked: the shown match's, or else their own.
 pub fn marked_entries(card: Card, shown: Pairing?, player: Size) -> List<Entry> {
-  if shown is some(game) { card.entries_in(game, player) } else { card.player_entries(player) }
+  if shown is some(game) {
+    matches.entries_in(card, game, player)
+  } else {
+    card.player_entries(player)
+  }
 }
 
 fn handicap_label(card: Card, shown: Pairing?, player: Size) -> Text {
   game = shown else return " hcp {handicap_text(card.players[player].handicap)}"
-  handicap = card.handicap_in(game, player) else return " sits out"
+  handicap = matches.handicap_in(card, game, player) else return " sits out"
   " hcp {handicap_text(handicap)}"
 }
 

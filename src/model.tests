@@ -1,8 +1,9 @@
 // A slow, plain model of the spec. It borrows the program's types, but must never call its code,
 // or one slip would change both.
-import ./card { Card, Match, Player }
+import ./card { Card, Player }
 import ./handicap { Rank }
 import ./match_play { Standing }
+import ./matches { Match }
 import ./pairing { Pairing, Side }
 import ./results { MatchResult, Results, SkinsResult, StrokeResult }
 import ./score { Score }

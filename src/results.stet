@@ -1,5 +1,6 @@
 // How every contest stands, by the players' names.
-import ./card { Card, Match }
+import ./card { Card }
+import ./matches { Match }
 import ./pairing { Side }
 import ./stroke_play { Total }
 import ./terms { Part }
@@ -87,8 +88,11 @@ pub fn Results.of(card: Card) -> Results {
 
   claim result.unclaimed_skins == card.skins().carried
 
-  claim result.matches.size == card.matches().size
-  claim every at, game in card.matches() { is_match_result_of(result.matches[at], card, game) }
+  claim result.matches.size == matches.standings(card).size
+  claim every at, game in matches.standings(card) {
+    is_match_result_of(result.matches[at], card, game)
+  }
+
   claim every row in result.matches {
     (row.state is :won) == (row.holes_up > row.holes_left)
       and (row.state is :halved) == (row.holes_up == 0 and row.holes_left == 0)
@@ -112,7 +116,7 @@ pub fn Results.of(card: Card) -> Results {
         place: if card.is_finished() { stroke_play.place(totals, at) } else { none },
       })
       .sorted_by(row => (row.place is none, row.place else 0)),
-    matches: card.matches().map(game => match_result(card, game)),
+    matches: matches.standings(card).map(game => match_result(card, game)),
     skins: List
       .filled_by(card.players.size, at => SkinsResult {
         player: card.players[at].name,
