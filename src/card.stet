@@ -1,12 +1,10 @@
-// The card: the course, the players, their scores and the terms of their matches. Every contest is
-// worked out from it afresh, so correcting a score corrects them all.
+// The card: the course, the players, their scores and the terms of their matches. This says what a
+// valid card is. contests and matches score it.
 import unicode
-import ./handicap { Handicap, Rank, allot, strokes_on }
+import ./handicap { Handicap, Rank }
 import ./names
 import ./pairing { Pairing, every_pair, is_every_pair }
-import ./score { Entry, Score }
-import ./skins { Skins }
-import ./stroke_play
+import ./score { Score }
 import ./terms { Terms }
 
 pub const min_players = 2
@@ -153,61 +151,6 @@ pub fn Card.is_finished(self) -> Bool {
   @players.all(player => not player.scores.has(:blank))
 }
 
-// What a player scored on a hole, with the strokes that their own handicap gives them there.
-pub spec fn Card.entry(self, player: Int, hole: Int) -> Entry {
-  require 0 <= player < @players.size and 0 <= hole < @ranks.size
-
-  golfer = @players[player]
-  Entry { score: golfer.scores[hole], allowance: strokes_on(golfer.handicap, @ranks, hole) }
-}
-
-pub spec fn Card.entries_of(self, player: Int) -> [Entry] {
-  require 0 <= player < @players.size
-
-  range_list(0, @ranks.size).map(hole => @entry(player, hole))
-}
-
-// Returns a player's scores, each with the strokes that their own handicap gives them on that hole.
-pub fn Card.player_entries(self, player: Size) -> List<Entry> {
-  require player < @players.size
-  claim result.size == @ranks.size
-  claim every hole, entry in result { entry.score == @players[player].scores[hole] }
-  claim result == @entries_of(player)
-  claim result.sum(entry => entry.allowance) == @players[player].handicap
-
-  @entries_with_handicap(player, @players[player].handicap)
-}
-
-// Returns a player's scores, with this handicap spread over them.
-pub fn Card.entries_with_handicap(self, player: Size, handicap: Int) -> List<Entry> {
-  allowances = allot(handicap, @ranks)
-  var entries = List<Entry>()
-  for hole, allowance in allowances {
-    entries.push(Entry { score: @players[player].scores[hole], allowance })
-  }
-
-  entries
-}
-
-// Returns each player's entries.
-pub fn Card.all_entries(self) -> List<List<Entry>> {
-  claim result.size == @players.size
-  claim every player, row in result { row == @entries_of(player) }
-
-  List.filled_by(@players.size, player => @player_entries(player))
-}
-
-// Returns each player's stroke play total, which is none if it's incomplete.
-pub fn Card.totals(self) -> List<stroke_play.Total?> {
-  claim result.size == @players.size
-  claim every player, total in result { total == stroke_play.total(@entries_of(player)) }
-
-  // If I pick up, it's my total that's incomplete, and nobody else's.
-  claim every player, total in result { (total is none) == @players[player].scores.has(:picked_up) }
-
-  @all_entries().map(row => stroke_play.total(row))
-}
-
 // Returns who plays whom.
 pub fn Card.pairings(self) -> List<Pairing> {
   claim if @terms.pairings.is_empty() {
@@ -219,27 +162,4 @@ pub fn Card.pairings(self) -> List<Pairing> {
   claim every pairing in result { pairing.is_playable(@players.size) }
 
   if @terms.pairings.is_empty() { every_pair(@players.size) } else { @terms.pairings }
-}
-
-pub spec fn Card.entries_on(self, hole: Int) -> [Entry] {
-  require 0 <= hole < @ranks.size
-
-  range_list(0, @players.size).map(player => @entry(player, hole))
-}
-
-pub fn Card.skins(self) -> Skins {
-  claim result
-    == skins.settle(range_list(0, @ranks.size).map(hole => @entries_on(hole)), @players.size)
-
-  // On a finished card, every hole's point has been won or is still carried.
-  claim if @is_finished() { result.points.sum() + result.carried == @ranks.size }
-
-  rows = @all_entries()
-  skins.settle(List.filled_by(@ranks.size, hole => rows.map(row => row[hole])), rows.size)
-}
-
-// Whatever the group agrees about its matches, stroke play and skins come out the same.
-pub proof fn terms_leave_other_contests_alone(card: Card, other: Card) {
-  require card.ranks == other.ranks and card.players == other.players
-  claim card.totals() == other.totals() and card.skins() == other.skins()
 }

@@ -2,6 +2,7 @@
 // a row of handicap strokes beneath it.
 import extra/tui { Frame, Style, display_width }
 import ./card { Box, Card }
+import ./contests
 import ./handicap { handicap_text }
 import ./matches
 import ./name_labels
@@ -31,7 +32,7 @@ pub fn marked_entries(card: Card, shown: Pairing?, player: Size) -> List<Entry> 
   if shown is some(game) {
     matches.entries_in(card, game, player)
   } else {
-    card.player_entries(player)
+    contests.player_entries(card, player)
   }
 }
 
@@ -153,7 +154,7 @@ fn put_columns(edit frame: Frame, left: Int, width: Int, columns: [Column]) -> I
 pub fn draw(edit frame: Frame, scoring: Scoring, shown: Pairing? = none) {
   card = scoring.card
   all_entries = List.filled_by(card.players.size, player => marked_entries(card, shown, player))
-  (skins, totals) = (card.skins(), card.totals())
+  (skins, totals) = (contests.skins(card), contests.totals(card))
   holes = List.filled_by(card.ranks.size, hole => hole_column(scoring, all_entries, skins, hole))
   sums = [
     total_column("Gross", totals, sum => sum.gross),

@@ -83,7 +83,7 @@ test "each hole shows the model's strokes, and underlines its winner" (
   card = sketch.card(each(2, 3, 4), stage)
   prizes = model.skins(card).prizes
   for hole in 0..card.ranks.size {
-    cells = hole_column(Scoring.new(card), card.all_entries(), card.skins(), hole)
+    cells = hole_column(Scoring.new(card), contests.all_entries(card), contests.skins(card), hole)
     for at, golfer in card.players {
       expect cells[2 + 2 * at].style.underline
         == (prizes.get(hole) is some(prize) and prize.winner == at)

@@ -1,6 +1,7 @@
 // Scores a card's matches: the strokes that each player gets in one, who wins each hole, and how
 // each part stands. match_play has the rules for a single match.
 import ./card { Card }
+import ./contests
 import ./handicap { strokes_on }
 import ./match_play
 import ./pairing { Pairing, Side }
@@ -62,7 +63,7 @@ pub fn entries_in(card: Card, pairing: Pairing, player: Size) -> List<Entry> {
     every entry in result { entry.allowance == 0 }
   }
 
-  card.entries_with_handicap(player, handicap_in(card, pairing, player) else 0)
+  contests.entries_with_handicap(card, player, handicap_in(card, pairing, player) else 0)
 }
 
 // How a match stands on one part of the course.
@@ -155,7 +156,7 @@ pub fn standings(card: Card) -> List<Match> {
   }
 
   // With full strokes the matches share these, which saves spreading the handicaps for each.
-  with_full_strokes = card.all_entries()
+  with_full_strokes = contests.all_entries(card)
   var games = List<Match>()
   for pairing in card.pairings() {
     holes = if card.terms.is_off_the_lowest {

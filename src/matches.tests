@@ -1,7 +1,16 @@
-import ./match_play { Standing }
 import ./card { Box }
-import ./samples { player }
+import ./match_play { Standing }
+import ./samples { finished_card, player }
 import ./terms { Terms }
+
+test "correcting a score reopens a match" {
+  var card = finished_card()
+  card.write(Box { player: 0, hole: 2 }, :holed(5))
+  expect standings(card)[0].standing == Standing { lead: -1, holes_left: 0, won_on: 3 }
+
+  card.write(Box { player: 0, hole: 2 }, :blank)
+  expect not card.is_finished()
+}
 
 test "a match is won on the hole that settles it, even after a skipped one" {
   card = Card.new([1, 2, 3, 4], [player("Ann", 0, "_ 4 4 4"), player("Bob", 0, "4 5 5 5")])

@@ -1,5 +1,6 @@
 // How every contest stands, by the players' names.
 import ./card { Card }
+import ./contests
 import ./matches { Match }
 import ./pairing { Side }
 import ./stroke_play { Total }
@@ -74,19 +75,23 @@ pub fn Results.of(card: Card) -> Results {
   claim every player, golfer in card.players {
     any row in result.stroke_play {
       row.player == golfer.name
-        and row.total == card.totals()[player]
+        and row.total == contests.totals(card)[player]
         and row.place
-          == if card.is_finished() { stroke_play.place(card.totals(), player) } else { none }
+          == if card.is_finished() {
+            stroke_play.place(contests.totals(card), player)
+          } else {
+            none
+          }
     }
   }
 
   claim every player, golfer in card.players {
     any row in result.skins {
-      row.player == golfer.name and row.points == card.skins().points[player]
+      row.player == golfer.name and row.points == contests.skins(card).points[player]
     }
   }
 
-  claim result.unclaimed_skins == card.skins().carried
+  claim result.unclaimed_skins == contests.skins(card).carried
 
   claim result.matches.size == matches.standings(card).size
   claim every at, game in matches.standings(card) {
@@ -107,7 +112,7 @@ pub fn Results.of(card: Card) -> Results {
     result.skins.sum(row => row.points) + result.unclaimed_skins == card.ranks.size
   }
 
-  (totals, skins) = (card.totals(), card.skins())
+  (totals, skins) = (contests.totals(card), contests.skins(card))
   Results {
     stroke_play: List
       .filled_by(card.players.size, at => StrokeResult {

@@ -2,6 +2,7 @@
 import extra/term_ui as ui
 import extra/tui { Style }
 import ./card { Card }
+import ./contests
 import ./name_labels
 import ./results { MatchResult, Results, StrokeResult }
 
@@ -143,7 +144,11 @@ fn skins_lines(card: Card, results: Results) {
   ui.spacer()
   style = Style { color: :yellow }
   if not card.is_finished() {
-    line("Hole {card.skins().prizes.size + 1} worth", "{results.unclaimed_skins + 1}", style)
+    line(
+      "Hole {contests.skins(card).prizes.size + 1} worth",
+      "{results.unclaimed_skins + 1}",
+      style,
+    )
   } else if results.unclaimed_skins > 0 {
     line("Unclaimed", "{results.unclaimed_skins}", style)
   }

@@ -1,6 +1,7 @@
 // What the card's screen shows, and that both screens fit and can't be broken. The view_*.tests
 // files each take one other subject.
 import ./card { Card }
+import ./contests
 import ./handicap { Rank }
 import ./keys {
   backspace, correct, ctrl_o, delete, down, end, enter, escape, new_card, open_form, right,
@@ -91,7 +92,7 @@ test "the largest numbers that a file can hold don't overflow" {
   )
   screen = Screen.of(card, (each(0, 80, 200), 24)).after("+{down}-{open_form}{submit}")
   expect screen.app.form is none and screen.scoring().card == card
-  expect card.totals().map(total => total?.net) == [4_294_967_295, -2_147_483_646]
+  expect contests.totals(card).map(total => total?.net) == [4_294_967_295, -2_147_483_646]
 }
 
 test "no keys break either screen, at any size" (choices: List<u8>, columns: u8, rows: u8) {
