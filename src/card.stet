@@ -1,5 +1,5 @@
 // The card: the course, the players, their scores and the terms of their matches. This says what a
-// valid card is. contests and matches score it.
+// valid card is. contests.stet and matches.stet score it.
 import unicode
 import ./handicap { Handicap, Rank }
 import ./names

@@ -1,5 +1,5 @@
-// Puts the handicap strokes on a card, and scores stroke play and skins. matches scores the third
-// contest. Each is worked out from the card afresh, so correcting a score corrects them all.
+// Puts the handicap strokes on a card, and scores stroke play and skins. The matches are in
+// matches.stet. Every contest is worked out afresh, so correcting a score corrects them all.
 import ./card { Card }
 import ./handicap { allot, strokes_on }
 import ./score { Entry }

@@ -55,33 +55,23 @@ fn name_column(scoring: Scoring, shown: Pairing?) -> Column {
 
 fn hole_column(scoring: Scoring, all_entries: [List<Entry>], skins: Skins, hole: Size) -> Column {
   prize = skins.prizes.get(hole)
+  is_selected = hole == scoring.selected.hole
   var cells: Column = [
-    Cell {
-      text: "{hole + 1}",
-      style: Style { bold: true, underline: hole == scoring.selected.hole },
-    },
+    Cell { text: "{hole + 1}", style: Style { bold: true, underline: is_selected } },
     Cell { text: "{scoring.card.ranks[hole]}", style: muted },
   ]
   for player, entries in all_entries {
+    entry = entries[hole]
     has_won = prize is some(settled) and settled.winner == player
     style = Style {
-      color: if has_won {
-        :green
-      } else if entries[hole].score is :picked_up {
-        :red
-      } else {
-        :usual
-      },
+      color: if has_won { :green } else if entry.score is :picked_up { :red } else { :usual },
       bold: has_won,
       underline: has_won,
       reverse: scoring.selected == Box { player, hole },
     }
 
-    cells.push(Cell { text: score_text(entries[hole].score).pad_start(2), style })
-    cells.push(Cell {
-      text: allowance_marks(entries[hole].allowance),
-      style: Style { color: :cyan },
-    })
+    cells.push(Cell { text: score_text(entry.score).pad_start(2), style })
+    cells.push(Cell { text: allowance_marks(entry.allowance), style: Style { color: :cyan } })
   }
 
   cells.push(match prize {

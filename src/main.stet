@@ -11,7 +11,7 @@ import extra/term_ui as ui
 import ./app { App }
 import ./card { Card }
 import ./card_file { CardFile }
-import ./saving
+import ./saving { PrintedInstead }
 import ./view
 
 // Scores a round of golf, and saves the card in FILE.
@@ -90,11 +90,8 @@ fn main() -> u8 {
 
   // This comes however the screen ended. There's no card if the first form was never submitted.
   scoring = state.app.scoring else return exit_code
-  saving.save_or_print(edit state.file, path, scoring.card) catch e {
-    return io.report(
-      1,
-      "scorecard: the card is printed above, since it can't be saved: {e.problem}",
-    )
+  saving.save_or_print(edit state.file, path, scoring.card) catch PrintedInstead { problem } {
+    return io.report(1, "scorecard: the card is printed above, since it can't be saved: {problem}")
   }
 
   exit_code

@@ -160,11 +160,8 @@ pub fn standings(card: Card) -> List<Match> {
   var games = List<Match>()
   for pairing in card.pairings() {
     holes = if card.terms.is_off_the_lowest {
-      play(
-        card,
-        pairing,
-        List.filled_by(card.players.size, player => entries_in(card, pairing, player)),
-      )
+      rows = List.filled_by(card.players.size, player => entries_in(card, pairing, player))
+      play(card, pairing, rows)
     } else {
       play(card, pairing, with_full_strokes)
     }

@@ -144,11 +144,8 @@ fn skins_lines(card: Card, results: Results) {
   ui.spacer()
   style = Style { color: :yellow }
   if not card.is_finished() {
-    line(
-      "Hole {contests.skins(card).prizes.size + 1} worth",
-      "{results.unclaimed_skins + 1}",
-      style,
-    )
+    next_hole = contests.skins(card).prizes.size + 1
+    line("Hole {next_hole} worth", "{results.unclaimed_skins + 1}", style)
   } else if results.unclaimed_skins > 0 {
     line("Unclaimed", "{results.unclaimed_skins}", style)
   }

@@ -232,8 +232,8 @@ pub fn Form.to_card(self) -> Card {
   new_card(ranks, players, terms) catch invalid { fail Mistake { message: "{invalid}" } }
 }
 
-// Makes a card that meets both of the rules in names.stet. Whatever no card may have is found
-// first.
+// Makes a card that meets both of the rules in names.stet. A mistake that `Card.new` finds is
+// reported first.
 fn new_card(take ranks: List<Rank>, take players: List<Player>, take terms: Terms) -> Card {
   card = Card.new(ranks, players, terms)
   if names.first_lookalike(card.players.map(player => player.name)) is some(name) {
