@@ -54,8 +54,8 @@ These are the ones that neither SPEC.md nor README.md gives.
 ### The form
 - A course has any number of holes. Its ranks may have gaps, so nine holes can keep the ranks
   printed for eighteen.
-- A handicap is a whole number. `+2` and `-2` both mean a plus handicap, which gives strokes back on
-  the easiest holes.
+- A handicap is a whole number. `-2` means the same as `+2`, and the strokes are given back on the
+  easiest holes.
 - Names are saved as typed, less the spaces around them, even when they come from an earlier card.
 - A list of matches is refused if it has a row with no player, or isn't a list, as when a comma has
   no match on one side of it. `V` is the same as `v`.

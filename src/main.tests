@@ -2,7 +2,8 @@
 // simulated machine, with the helpers in machine.tests.
 import server/scenarios { main_host, read_file, run_command, start_command, write_file }
 import ./keys {
-  ctrl_q, escape, fill_in, left, open_form, submit, tick_front_and_back, tick_off_the_lowest,
+  ctrl_q, escape, fill_in, left, new_card, open_form, submit, tick_front_and_back,
+  tick_off_the_lowest,
 }
 import ./machine {
   leave, screen, blank_file, file_has, file_of, finished_file, open_round, open_saved, press,
@@ -11,6 +12,29 @@ import ./machine {
 
 // Runs a scene on a machine that has the program. This is here since only this file can name main.
 pub fn on_machine(scene: fn()) { scenarios.run(main, autostart: false, scene) }
+
+test "README.md's round runs as it's shown there" with scenarios {
+  on_machine(() => {
+    app = open_round()
+    form = new_card("2 1 3", [("Ann", "0"), ("Bob", "1")])
+    press(app, "{form}445535", "Finished, and saved with its results")
+    for row in [
+      "Hole         1  2  3  Gross   Net",
+      "Rank         2  1  3",
+      "Ann          4  5  3     12    12",
+      "hcp 0",
+      "Bob          4  5  5     14    13",
+      "hcp 1          •",
+      "Skins        >  2  1",
+      "1. Ann          net 12││Ann tied Bob                  halved││Bob            2",
+      "2. Bob          net 13││                                    ││Ann            1",
+    ] {
+      expect screen(app).contains(row)
+    }
+
+    expect leave(app, :q) == 0 and file_has("results")
+  })
+}
 
 test "a round goes from a new card's form to its saved results" with scenarios {
   on_machine(() => {
