@@ -60,6 +60,7 @@ pub fn allot(handicap: Int, ranks: [Rank]) -> List<Int> {
   prove every place, hole in hardest_first {
     range_list(0, ranks.size).count(other => is_harder(ranks, other, hole)) == place
   } by {
+    // No hole from that place on is harder, and every hole before it is.
     prove hardest_first[place..].count(other => is_harder(ranks, other, hole)) == 0
     prove hardest_first.count(other => is_harder(ranks, other, hole)) == place
   }

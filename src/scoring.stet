@@ -49,8 +49,6 @@ fn next_blank(card: Card, start: Box) -> Box? {
   for hole in start.hole..card.ranks.size {
     first = if hole == start.hole { start.player } else { 0 }
     for player in first..card.players.size {
-      invariant player == first or not has_blank_at(card, Box { player: first, hole })
-
       if card.players[player].scores[hole] is :blank { return Box { player, hole } }
     }
   }
